@@ -1,0 +1,42 @@
+fn fine_and_coarse() -> List<Lot> {
+  [
+    Lot { name: "fine", share_percent: 80, microns: 20, lengths_mm: [90, 110.5] },
+    Lot { name: "coarse", share_percent: 20, microns: 30, lengths_mm: [40] },
+  ]
+}
+
+fn carded_with(seed: Int) -> Rope {
+  var rng = random.new(seed)
+  card(CardedRope { grams_per_m: 0.5, sample_m: 2 }, fine_and_coarse(), edit rng)
+}
+
+fn grams(fibers: [Fiber]) -> F64 { fibers.sum(f => F64(f.length) * F64(f.millitex)) * 1e-12 }
+
+// 20 microns across is 314 square microns, so a meter is 0.000314 cm³ and weighs 412 micrograms.
+expect fine_and_coarse().map(lot => Int(millitex(lot))) == [412, 926]
+
+test "the rope has the weight and the blend that were asked for" {
+  fibers = carded_with(1).fibers
+  expect (grams(fibers) - 1.0).abs() < 0.005
+  expect (grams(fibers.filter(fiber => fiber.millitex == 926)) - 0.2).abs() < 0.001
+}
+
+test "every fiber has a measured length, and starts on the rope" {
+  carded = carded_with(1)
+  expect Set.of(carded.fibers.map(fiber => fiber.length)) == Set.of([40_000, 90_000, 110_500])
+  expect carded.fibers.all(fiber => 0 <= fiber.head < 2 * meter)
+}
+
+test "the seed decides the fibers" {
+  expect carded_with(7) == carded_with(7)
+  expect carded_with(7) != carded_with(8)
+}
+
+test "a sample that wouldn't fit in memory is refused" {
+  var rng = random.new(1)
+  expect card(
+    CardedRope { grams_per_m: 1000, sample_m: 10_000 },
+    fine_and_coarse(),
+    edit rng,
+  ) fails TooManyFibers {}
+}
