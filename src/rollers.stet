@@ -1,0 +1,152 @@
+// One pass through the rollers. The slow pair grips the rope at 0, and the fast pair grips it one
+// gap further on. Time is measured by how much rope the slow pair has fed.
+import random { Rng }
+import ./ledger { Ledger, is_balanced }
+import ./mill { Pass, Ratio }
+import ./rope { Fiber, Rope, mm }
+
+const step = 2 * mm
+
+// A piece that is shorter than this drops out between the rollers.
+const shortest_kept = 12 * mm
+
+type Rollers { gap: Int, ratio: Ratio }
+
+fn Rollers.new(pass: Pass) -> Rollers { Rollers { gap: pass.gap_mm * mm, ratio: pass.ratio } }
+
+// How far the fast pair has turned when the slow pair has fed this much.
+fn Rollers.drawn(self, fed: Int) -> Int { fed * @ratio.units / 100 }
+
+// It takes one gap of rope to reach the fast pair, and another for the flow to settle.
+fn Rollers.start_up(self) -> Int { 2 * @gap }
+
+// Returns the fiber as it will lie in the drawn rope, if it takes the fast speed at this moment.
+// The earlier that is, the further it gets ahead of its neighbors.
+fn Rollers.speed_up(self, fiber: Fiber, moment: Int) -> Fiber {
+  left_to_go = @gap - (moment - fiber.head)
+  Fiber { ..fiber, head: @drawn(moment) + left_to_go }
+}
+
+// A fiber that is longer than the gap is stretched between the pairs until its tail is let go.
+fn Rollers.breaks(self, fiber: Fiber) -> Bool {
+  stretched_by = @drawn(fiber.length - @gap) - (fiber.length - @gap)
+  fiber.length > @gap and stretched_by * 1000 > @gap * fiber.stretch_per_mille
+}
+
+// Returns the front and back pieces of a fiber that breaks `at` this far behind its head.
+fn snap(fiber: Fiber, at: Int) -> (Fiber, Fiber) {
+  proved require 0 < at < fiber.length
+  claim result.0.length > 0 and result.1.length > 0
+  claim result.0.length + result.1.length == fiber.length
+
+  (
+    Fiber { ..fiber, length: at },
+    Fiber { ..fiber, head: fiber.head + at, length: fiber.length - at },
+  )
+}
+
+// Sorts out the fibers that have taken the fast speed. It keeps the drawn rope from `start`, where
+// the machine has settled, to `end`, where it stops.
+type Delivery {
+  start: Int,
+  end: Int,
+  kept: List<Fiber> = [],
+  too_short: Size = 0,
+  too_early: Size = 0,
+  too_late: Size = 0,
+}
+
+spec fn Delivery.received(self) -> Int { @kept.size + @too_short + @too_early + @too_late }
+
+fn Delivery.receive(edit self, fiber: Fiber) {
+  claim @received() == (old self).received() + 1
+
+  if fiber.head >= @end {
+    @too_late += 1
+  } else if fiber.length < shortest_kept {
+    @too_short += 1
+  } else if fiber.head < @start {
+    @too_early += 1
+  } else {
+    @kept.push(Fiber { ..fiber, head: fiber.head - @start })
+  }
+}
+
+// The space between the two pairs.
+type Zone {
+  rollers: Rollers,
+  slow: List<Fiber> = [],
+  delivery: Delivery,
+  entered: Size = 0,
+  breaks: Size = 0,
+}
+  claim @entered + @breaks == @slow.size + @delivery.received()
+
+fn Zone.admit(edit self, fiber: Fiber) {
+  claim @entered == old @entered + 1
+
+  @slow.push(fiber)
+  @entered += 1
+}
+
+// Turns the rollers by one step, from the moment `fed`.
+fn Zone.advance(edit self, fed: Int, edit rng: Rng) {
+  claim @entered == old @entered
+
+  var index = 0
+  while index < @slow.size {
+    fiber = @slow[index]
+    gripped_at = fiber.head + @rollers.gap
+    if gripped_at >= fed + step {
+      index += 1
+    } else if @rollers.breaks(fiber) {
+      // The back piece stays at this index, since it may reach the fast pair in this step too.
+      (front, back) = snap(fiber, rng.between(1, @rollers.gap - 1))
+      @slow[index] = back
+      @delivery.receive(@rollers.speed_up(front, gripped_at))
+      @breaks += 1
+    } else {
+      @slow.swap_remove(index)
+      @delivery.receive(@rollers.speed_up(fiber, gripped_at))
+    }
+  }
+}
+
+pub data Drawn { rope: Rope, ledger: Ledger }
+
+// Runs a rope through the rollers, and stops them when the last of it has been fed.
+pub fn draw(take rope: Rope, pass: Pass, edit rng: Rng) -> Drawn {
+  claim is_balanced(result.ledger)
+  claim result.ledger.entered == old rope.fibers.size
+  claim result.ledger.delivered == result.rope.fibers.size
+
+  rollers = Rollers(pass)
+  delivery = Delivery { start: rollers.drawn(rollers.start_up()), end: rollers.drawn(rope.length) }
+  var zone = Zone { rollers, delivery }, fed = 0
+  rope.fibers.sort_by_int(fiber => fiber.head)
+  for fiber in rope.fibers {
+    while fed < fiber.head {
+      zone.advance(fed, edit rng)
+      fed += step
+    }
+
+    zone.admit(fiber)
+  }
+
+  while fed < rope.length {
+    zone.advance(fed, edit rng)
+    fed += step
+  }
+
+  ledger = Ledger {
+    entered: zone.entered,
+    breaks: zone.breaks,
+    delivered: zone.delivery.kept.size,
+    inside: zone.slow.size + zone.delivery.too_late,
+    short_waste: zone.delivery.too_short,
+    start_up_waste: zone.delivery.too_early,
+  }
+
+  length = zone.delivery.end - zone.delivery.start
+  Drawn { rope: Rope { length, fibers: zone.delivery.kept }, ledger }
+}
