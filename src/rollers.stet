@@ -1,6 +1,11 @@
 // One pass through the rollers. The slow pair grips the rope at 0, and the fast pair grips it one
 // gap further on. Time is measured by how much rope the slow pair has fed.
+//
+// A fiber that is shorter than the gap floats for a while, held by neither pair, and the fast
+// fibers that slide past may carry it off early. It then helps to carry off others. That is what
+// makes clumps, and each clump leaves a thin place behind it.
 import random { Rng }
+import ./crowd { Crowd }
 import ./ledger { Ledger, is_balanced }
 import ./mill { Pass, Ratio }
 import ./rope { Fiber, Rope, mm }
@@ -10,9 +15,11 @@ const step = 2 * mm
 // A piece that is shorter than this drops out between the rollers.
 const shortest_kept = 12 * mm
 
-type Rollers { gap: Int, ratio: Ratio }
+type Rollers { gap: Int, ratio: Ratio, hold: Int }
 
-fn Rollers.new(pass: Pass) -> Rollers { Rollers { gap: pass.gap_mm * mm, ratio: pass.ratio } }
+fn Rollers.new(pass: Pass) -> Rollers {
+  Rollers { gap: pass.gap_mm * mm, ratio: pass.ratio, hold: pass.machine.hold_mm * mm }
+}
 
 // How far the fast pair has turned when the slow pair has fed this much.
 fn Rollers.drawn(self, fed: Int) -> Int { fed * @ratio.units / 100 }
@@ -72,43 +79,95 @@ fn Delivery.receive(edit self, fiber: Fiber) {
   }
 }
 
+// A fiber at the slow speed. `grip` is how much further fast fibers can slide along all of its
+// surface before it goes with them.
+type SlowFiber { fiber: Fiber, grip: F64 }
+
 // The space between the two pairs.
 type Zone {
   rollers: Rollers,
-  slow: List<Fiber> = [],
+  crowd: Crowd,
+  slow: List<SlowFiber> = [],
+  fast: List<Fiber> = [],  // already handed to `delivery`, but still dragging on their neighbors
   delivery: Delivery,
   entered: Size = 0,
   breaks: Size = 0,
 }
   claim @entered + @breaks == @slow.size + @delivery.received()
 
-fn Zone.admit(edit self, fiber: Fiber) {
+fn Zone.admit(edit self, fiber: Fiber, edit rng: Rng) {
   claim @entered == old @entered + 1
 
-  @slow.push(fiber)
+  @slow.push(SlowFiber { fiber, grip: -F64(@rollers.hold) * (1.0 - rng.float()).ln() })
   @entered += 1
+}
+
+// Records in `crowd` where every fiber lies at the moment `fed`.
+fn Zone.survey(edit self, fed: Int) {
+  claim @entered == old @entered
+
+  drawn = @rollers.drawn(fed)
+  @fast.retain(fiber => fiber.head + fiber.length > drawn)
+
+  @crowd.clear()
+  for slow in @slow {
+    head = fed - slow.fiber.head
+    @crowd.add_slow(head - slow.fiber.length, head)
+  }
+
+  for fiber in @fast {
+    head = @rollers.gap + drawn - fiber.head
+    @crowd.add_fast(head - fiber.length, head)
+  }
+
+  @crowd.settle()
+}
+
+// Wears down a floating fiber's grip for one step. If it lets go, this returns the moment.
+fn SlowFiber.drag(edit self, crowd: Crowd, fed: Int, slip: F64) -> Int? {
+  head = fed - @fiber.head
+  tail = head - @fiber.length
+  if tail < 0 { return none }  // The slow pair still holds it.
+
+  wear = slip * crowd.fast_share(tail, head)
+  if wear <= @grip {
+    @grip -= wear
+    return none
+  }
+
+  fed + ((F64(step) * @grip / wear).floor().to_int() else panic("it's within the step"))
 }
 
 // Turns the rollers by one step, from the moment `fed`.
 fn Zone.advance(edit self, fed: Int, edit rng: Rng) {
   claim @entered == old @entered
 
+  @survey(fed)
+  slip = F64(@rollers.drawn(step) - step)
   var index = 0
   while index < @slow.size {
-    fiber = @slow[index]
+    carried_at = @slow[index].drag(@crowd, fed, slip)
+    var fiber = @slow[index].fiber
     gripped_at = fiber.head + @rollers.gap
-    if gripped_at >= fed + step {
+    moment = min(carried_at else gripped_at, gripped_at)
+    if moment >= fed + step {
       index += 1
-    } else if @rollers.breaks(fiber) {
+      continue
+    }
+
+    if @rollers.breaks(fiber) {
       // The back piece stays at this index, since it may reach the fast pair in this step too.
       (front, back) = snap(fiber, rng.between(1, @rollers.gap - 1))
-      @slow[index] = back
-      @delivery.receive(@rollers.speed_up(front, gripped_at))
+      fiber = front
+      @slow[index].fiber = back
       @breaks += 1
     } else {
       @slow.swap_remove(index)
-      @delivery.receive(@rollers.speed_up(fiber, gripped_at))
     }
+
+    fast = @rollers.speed_up(fiber, moment)
+    @fast.push(fast)
+    @delivery.receive(fast)
   }
 }
 
@@ -122,7 +181,7 @@ pub fn draw(take rope: Rope, pass: Pass, edit rng: Rng) -> Drawn {
 
   rollers = Rollers(pass)
   delivery = Delivery { start: rollers.drawn(rollers.start_up()), end: rollers.drawn(rope.length) }
-  var zone = Zone { rollers, delivery }, fed = 0
+  var zone = Zone { rollers, crowd: Crowd(rollers.gap), delivery }, fed = 0
   rope.fibers.sort_by_int(fiber => fiber.head)
   for fiber in rope.fibers {
     while fed < fiber.head {
@@ -130,7 +189,7 @@ pub fn draw(take rope: Rope, pass: Pass, edit rng: Rng) -> Drawn {
       fed += step
     }
 
-    zone.admit(fiber)
+    zone.admit(fiber, edit rng)
   }
 
   while fed < rope.length {

@@ -1,4 +1,6 @@
-import ./mill { GapMm, Machine }
+import ./carding
+import ./evenness
+import ./mill { CardedRope, GapMm, HoldMm, LengthMm, Lot, Machine }
 
 fn pass_with(gap_mm: GapMm, ratio: Ratio) -> Pass {
   machine = Machine { name: "test", capacity: 8, min_gap_mm: 20, max_gap_mm: 1000, max_ratio: 200 }
@@ -56,4 +58,37 @@ test "whatever is fed, the account balances and the drawn rope holds its fibers"
   expect spans.size + ledger.breaks
     == drawn.rope.fibers.size + ledger.inside + ledger.short_waste + ledger.start_up_waste
   expect drawn.rope.fibers.all(fiber => 0 <= fiber.head < drawn.rope.length)
+}
+
+test "a floating fiber can be carried off early, but not before the slow pair lets go" (seed: Int) {
+  // The long fibers go fast at 400 mm. By then the short one is floating, and the other is held.
+  fibers = List.filled(50, fiber_mm(300, 99)) + [fiber_mm(350, 40), fiber_mm(350, 98)]
+  var pass = pass_with(100, 6)
+  pass.machine.hold_mm = 1
+  drawn = draw_a_meter(fibers, pass, seed).rope.fibers
+  short = drawn.first_where(fiber => fiber.length == 40 * mm) else panic("it's delivered")
+  held = drawn.first_where(fiber => fiber.length == 98 * mm) else panic("it's delivered")
+  expect 1200 * mm < short.head < 1300 * mm
+  expect held.head == 1500 * mm
+}
+
+// How many times less even than random a rope is, after one pass.
+fn clumping(lengths_mm: [LengthMm], gap_mm: GapMm, hold_mm: HoldMm = 40) -> F64 {
+  var rng = random.new(1), pass = pass_with(gap_mm, 8)
+  pass.machine.hold_mm = hold_mm
+  lot = Lot { name: "white", share_percent: 100, microns: 25, lengths_mm: copy lengths_mm }
+  carded = CardedRope { grams_per_m: 0.3, unevenness_percent: 0, sample_m: 8 }
+  drawn = draw(carding.card(carded, [lot], edit rng), pass, edit rng)
+  found = evenness.measure(drawn.rope) else panic("fibers are delivered")
+  found.cv_percent / found.random_cv_percent
+}
+
+test "fibers that barely float stay as even as random" {
+  expect (clumping([95, 100], 102) - 1.0).abs() < 0.1
+}
+
+test "short fibers and wide gaps make clumps, and a firm hold prevents them" {
+  expect clumping([30, 40, 100], 102) > 1.2
+  expect clumping([95, 100], 220) > 1.5
+  expect (clumping([95, 100], 220, hold_mm: 10_000) - 1.0).abs() < 0.1
 }
