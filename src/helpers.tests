@@ -1,0 +1,19 @@
+import ./mill { CardedRope, GapMm, Lot, Machine, Mill, Pass, Ratio, RopeCount }
+
+pub fn pass_of(gap_mm: GapMm, ratio: Ratio, ropes: RopeCount) -> Pass {
+  machine = Machine { name: "frame", capacity: 4, min_gap_mm: 40, max_gap_mm: 100, max_ratio: 8 }
+  Pass { gap_mm, ratio, ropes, machine }
+}
+
+// A mill with a few thousand fibers, so that a run is quick.
+pub fn small_mill() -> Mill {
+  Mill {
+    max_breaks_percent: 5,
+    rope: CardedRope { grams_per_m: 0.05, unevenness_percent: 15, sample_m: 4 },
+    lots: [
+      Lot { name: "long", share_percent: 70, microns: 25, lengths_mm: [40, 45, 50, 55, 60, 70] },
+      Lot { name: "short", share_percent: 30, microns: 25, lengths_mm: [10, 20, 25, 30] },
+    ],
+    passes: [pass_of(90, 4, 2), pass_of(90, 4, 2)],
+  }
+}

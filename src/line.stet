@@ -1,0 +1,101 @@
+// Follows a sample of carded rope through every pass of the line.
+import random { Rng }
+import ./carding
+import ./evenness { Evenness }
+import ./ledger { Ledger, is_balanced }
+import ./mill { Hundredths, Mill, Pass, Passes }
+import ./rollers
+import ./rope { Rope, meter, mm }
+
+// Every centimeter of a drawn rope is kept in memory.
+pub const max_length = 100_000 * meter
+
+// Why a sample can't be followed to the end. Passes are numbered from 1.
+pub type Stop =
+  | too_short(pass: Int, length: Int, needed: Int)
+  | too_long(pass: Int)
+  | nothing_left(pass: Int)
+
+// Fibers to try settings on. Each run of a sample begins with the same fibers and the same luck.
+pub data Sample { rope: Rope, rng: Rng }
+
+// One seed gives any number of independent samples.
+pub fn Sample.new(mill: Mill, number: Int = 0) -> Sample {
+  var rng = random.stream(mill.seed, number)
+  carded = carding.card(mill.rope, mill.lots, edit rng)
+  Sample { rope: carded, rng }
+}
+
+// What one pass did.
+pub type Stage {
+  pub readonly pass: Pass,
+  pub readonly ledger: Ledger,
+  pub readonly breaks_percent: Hundredths,
+  pub readonly length: Int,
+  pub readonly evenness: Evenness,
+}
+  claim is_balanced(@ledger)
+  claim @ledger.entered > @ledger.inside and @breaks_percent >= 0
+  claim @ledger.breaks * 100_00 <= @breaks_percent.units * (@ledger.entered - @ledger.inside)
+
+pub type Run { pub readonly stages: List<Stage>, pub readonly ledger: Ledger }
+  claim @stages.size > 0
+  claim is_balanced(@ledger)
+
+pub fn Run.yarn(self) -> read Stage { @stages[@stages.size - 1] }
+
+pub fn Run.passes(self) -> List<Pass> { @stages.map(stage => stage.pass) }
+
+pub fn Run.breaks_percent(self) -> Hundredths { @stages.sum(stage => stage.breaks_percent) }
+
+// Each rope has to outlast the start-up and the taper, with as much again left to measure.
+fn needed_length(fed: Rope, pass: Pass) -> Int {
+  longest = fed.fibers.max_by(fiber => fiber.length)?.length else 0
+  4 * max(pass.gap_mm * mm, longest) * pass.ropes
+}
+
+// Returns what the pass did, and the rope that it delivered.
+fn run_pass(take fed: Rope, pass: Pass, number: Int, edit rng: Rng) -> (Stage, Rope) {
+  claim before rope.combine(_, count) {
+    count == pass.ropes and 1 <= count <= pass.machine.capacity
+  }
+
+  claim if succeeds {
+    result.0.pass == pass
+      and result.0.ledger.entered == old fed.fibers.size
+      and result.0.ledger.delivered == result.1.fibers.size
+  }
+
+  needed = needed_length(fed, pass)
+  if fed.length < needed { fail Stop.too_short(number, fed.length, needed) }
+  combined = rope.combine(fed, pass.ropes)
+  if combined.length * pass.ratio.units / 100 > max_length { fail Stop.too_long(number) }
+
+  drawn = rollers.draw(combined, pass, edit rng)
+  stage = Stage {
+    pass,
+    ledger: drawn.ledger,
+    breaks_percent: drawn.ledger.breaks_percent() else fail Stop.nothing_left(number),
+    length: drawn.rope.length,
+    evenness: evenness.measure(drawn.rope) else fail Stop.nothing_left(number),
+  }
+
+  (stage, take drawn.rope)
+}
+
+pub fn run(sample: Sample, passes: Passes) -> Run {
+  claim if succeeds { result.ledger.entered == sample.rope.fibers.size }
+  claim if succeeds { result.ledger.delivered == result.yarn().ledger.delivered }
+  claim if succeeds { result.passes() == passes }
+
+  var fed = copy sample.rope, rng = copy sample.rng
+  var stages = List<Stage>(), total = Ledger(fed.fibers.size)
+  for index, pass in passes {
+    (stage, delivered) = run_pass(fed, pass, index + 1, edit rng)
+    total = total.followed_by(stage.ledger)
+    stages.push(stage)
+    fed = delivered
+  }
+
+  Run { stages, ledger: total }
+}

@@ -1,0 +1,57 @@
+import ./helpers { pass_of, small_mill }
+import ./mill { CardedRope }
+
+test "the line's account balances, and each pass is fed what the last delivered" {
+  sample = Sample(small_mill())
+  result = run(sample, [pass_of(each(45, 90), 4, 2), pass_of(40, 3, each(1, 3))])
+  [first, second] = result.stages else panic("there are two passes")
+  total = result.ledger
+  expect second.ledger.entered == first.ledger.delivered
+  expect total.breaks == first.ledger.breaks + second.ledger.breaks
+  expect total.breaks > 0 and total.inside > 0 and total.short_waste > 0
+  expect sample.rope.fibers.size + total.breaks
+    == second.ledger.delivered + total.inside + total.short_waste + total.start_up_waste
+}
+
+test "the yarn weighs the rope times the ropes, over the ratios" {
+  var mill = small_mill()
+  mill.lots[1].lengths_mm = [30]
+  mill.rope.unevenness_percent = 0
+  yarn_tex = run(Sample(mill), [pass_of(90, 4, 2), pass_of(90, 7.5, 3)]).yarn().evenness.mean_tex
+  expect (yarn_tex / (50.0 * 2.0 / 4.0 * 3.0 / 7.5) - 1.0).abs() < 0.02
+}
+
+test "combining four ropes halves their unevenness" {
+  var mill = small_mill()
+  mill.rope.sample_m = 60
+  sample = Sample(mill)
+  alone = run(sample, [pass_of(90, 1, 1)]).yarn().evenness.cv_percent
+  combined = run(sample, [pass_of(90, 1, 4)]).yarn().evenness.cv_percent
+  expect 1.8 < alone / combined < 2.2
+}
+
+test "a sample repeats exactly, and the next sample differs" {
+  mill = small_mill()
+  first = run(Sample(mill), mill.passes)
+  expect run(Sample(mill), mill.passes) == first
+  expect run(Sample(mill, 1), mill.passes) != first
+}
+
+test "a sample that can't be followed to the end says why" {
+  var mill = small_mill()
+  expect run(Sample(mill), [pass_of(90, 1, 4), pass_of(90, 4, 4)]) fails Stop.too_short(
+    2,
+    820 * mm,
+    1440 * mm,
+  )
+
+  mill.rope = CardedRope { grams_per_m: 0.01, sample_m: 600 }
+  var fast = pass_of(90, 8, 1)
+  fast.machine.max_ratio = 200
+  fast.ratio = 200
+  expect run(Sample(mill), [fast]) fails Stop.too_long(1)
+
+  mill = small_mill()
+  for edit lot in mill.lots { lot.lengths_mm = [11] }
+  expect run(Sample(mill), mill.passes) fails Stop.nothing_left(1)
+}
