@@ -3,7 +3,7 @@ import random { Rng }
 import ./carding
 import ./evenness { Evenness }
 import ./ledger { Ledger, is_balanced }
-import ./mill { Hundredths, Mill, Pass, Passes }
+import ./mill { Hundredths, Mill, Pass, Passes, Percent }
 import ./rollers
 import ./rope { Rope, meter, mm }
 
@@ -47,6 +47,8 @@ pub fn Run.yarn(self) -> read Stage { @stages[@stages.size - 1] }
 pub fn Run.passes(self) -> List<Pass> { @stages.map(stage => stage.pass) }
 
 pub fn Run.breaks_percent(self) -> Hundredths { @stages.sum(stage => stage.breaks_percent) }
+
+pub fn Run.is_within(self, limit: Percent) -> Bool { @breaks_percent() <= limit }
 
 // Each rope has to outlast the start-up and the taper, with as much again left to measure.
 fn needed_length(fed: Rope, pass: Pass) -> Int {

@@ -1,8 +1,54 @@
 // These tests run the real main on a simulated machine.
 import server/scenarios { CommandResult, run_command }
+import ./helpers { small_mill }
+
+fn with_mill(entered: Mill, scene: fn()) {
+  scenarios.run(main, autostart: false, files: [("mill.json", json.encode(entered))], scene)
+}
+
+fn refused(message: Str) -> CommandResult {
+  CommandResult { exit_code: 2, stderr: "rollers: {message}\n" }
+}
 
 test "the example that is printed can be read back" with scenarios {
-  scenarios.run(main, autostart: false, () => {
+  with_mill(small_mill(), () => {
     expect mill.parse(run_command("example").stdout).passes.size == 3
+  })
+}
+
+test "the printed account adds up in every row" with scenarios {
+  var entered = small_mill()
+  entered.passes[1].gap_mm = 45
+  with_mill(entered, () => {
+    output = run_command("simulate mill.json").stdout
+    expect output.contains("which is OVER the limit of 5%")
+    for row in output.lines().last_items(3) {
+      counts = row.replace(",", "").words().list().last_items(6).filter_map(word => word.to_int())
+      expect counts[0] > 1000 and counts[0] + counts[1] == counts[2..].sum()
+    }
+  })
+}
+
+test "the same seed gives the same report, from a file or from standard input" with scenarios {
+  with_mill(small_mill(), () => {
+    first = run_command("simulate mill.json")
+    expect first.exit_code == 0 and first.stdout.contains("0.00%, which is within the limit of 5%")
+    expect run_command("simulate - --seed 1", input: json.encode(small_mill())) == first
+    expect run_command("simulate mill.json --seed 2").stdout != first.stdout
+  })
+}
+
+test "a file that can't be used is explained" with scenarios {
+  var entered = small_mill()
+  entered.rope.sample_m = 1
+  entered.passes[0].ropes = 4
+  with_mill(entered, () => {
+    expect run_command("simulate mill.json")
+      == refused("pass 1 gets 1.0 m of rope and needs 1.4 m, so raise sample_m")
+    expect run_command("simulate other.json") == refused(`"other.json": no such file or folder`)
+    expect run_command("simulate -", input: "\{\n\"seed\": 1,\n}")
+      == refused("must be JSON, but has a syntax error at line 3, column 1")
+    expect run_command("simulate -", input: json.encode(entered).replace(`"ropes":4`, `"ropes":5`))
+      == refused(`"passes[0]": has more ropes than the machine's capacity`)
   })
 }

@@ -1,0 +1,86 @@
+// Puts a run into words and tables for the operator.
+import unicode
+import ./evenness { Evenness, cut_length, fault_percent }
+import ./ledger { Ledger }
+import ./line { Run }
+import ./mill { Hundredths, Pass, Percent }
+import ./rope { meter }
+
+// The first column is a label, and the rest are numbers.
+fn table_of(rows: [List<Text>]) -> Text {
+  var alignments = List.filled(rows[0].size, unicode.Align.right)
+  alignments[0] = :left
+  unicode.format_table(rows, alignments)
+}
+
+fn short(number: Hundredths) -> Text { "{number.text().without_trailing_zeros()}" }
+
+pub fn meters(length: Int) -> Text { "{(F64(length) / F64(meter)).to_fixed(1)} m" }
+
+fn label(index: Int, pass: Pass) -> Text { "{index + 1} {pass.machine.name}" }
+
+fn passes_table(run: Run) -> Text {
+  var rows: List<List<Text>> = [
+    ["Pass", "Ropes", "Gap mm", "Ratio", "Tex", "CV %", "Random CV %", "Breaks %"],
+  ]
+  for index, stage in run.stages {
+    rows.push([
+      label(index, stage.pass),
+      "{stage.pass.ropes}",
+      "{stage.pass.gap_mm}",
+      short(stage.pass.ratio),
+      stage.evenness.mean_tex.to_fixed(1),
+      stage.evenness.cv_percent.to_fixed(1),
+      stage.evenness.random_cv_percent.to_fixed(1),
+      "{stage.breaks_percent}",
+    ])
+  }
+
+  table_of(rows)
+}
+
+fn per_100_m(places: Int, yarn: Evenness) -> Text {
+  (F64(places) * F64(100 * meter) / F64(yarn.cuts.size * cut_length)).to_fixed(1)
+}
+
+fn yarn_summary(run: Run, limit: Percent) -> Text {
+  yarn = run.yarn().evenness
+  verdict = if run.is_within(limit) { "within" } else { "OVER" }
+  """
+    Yarn: {meters(run.yarn().length)} of {yarn.mean_tex.to_fixed(1)} tex, about {yarn.fibers_across.to_fixed(0)} fibers across.
+    In 100 m: {per_100_m(yarn.thick_places, yarn)} thick and {per_100_m(yarn.thin_places, yarn)} thin places (over {fault_percent}% off the mean).
+    Breakage: {run.breaks_percent()}%, which is {verdict} the limit of {short(limit)}%.
+
+    """
+}
+
+fn ledger_row(title: Str, ledger: Ledger) -> List<Text> {
+  counts: List<Int> = [
+    ledger.entered,
+    ledger.breaks,
+    ledger.delivered,
+    ledger.inside,
+    ledger.short_waste,
+    ledger.start_up_waste,
+  ]
+  var row: List<Text> = [title]
+  for count in counts { row.push(count.with_commas()) }
+  row
+}
+
+fn ledger_table(run: Run) -> Text {
+  var rows: List<List<Text>> = [
+    ["", "", "", "", "Still", "Short", "Start-up"],
+    ["Fibers", "Entered", "+ Breaks", "= Delivered", "+ inside", "+ waste", "+ waste"],
+  ]
+  for index, stage in run.stages {
+    rows.push(ledger_row(label(index, stage.pass), stage.ledger))
+  }
+
+  rows.push(ledger_row("Whole line", run.ledger))
+  table_of(rows)
+}
+
+pub fn simulation(run: Run, limit: Percent) -> Text {
+  [passes_table(run), yarn_summary(run, limit), ledger_table(run)].join("\n")
+}
