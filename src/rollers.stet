@@ -27,6 +27,10 @@ fn Rollers.drawn(self, fed: Int) -> Int { fed * @ratio.units / 100 }
 // It takes one gap of rope to reach the fast pair, and another for the flow to settle.
 fn Rollers.start_up(self) -> Int { 2 * @gap }
 
+// Nothing can happen to a fiber until its tail is let go or its head reaches the fast pair, so it
+// isn't followed before then.
+fn Rollers.quiet_until(self, fiber: Fiber) -> Int { fiber.head + min(fiber.length, @gap) }
+
 // Returns the fiber as it will lie in the drawn rope, if it takes the fast speed at this moment.
 // The earlier that is, the further it gets ahead of its neighbors.
 fn Rollers.speed_up(self, fiber: Fiber, moment: Int) -> Fiber {
@@ -102,34 +106,22 @@ fn Zone.admit(edit self, fiber: Fiber, edit rng: Rng) {
   @entered += 1
 }
 
-// Records in `crowd` where every fiber lies at the moment `fed`.
+// Records in `crowd` where the fast fibers lie at the moment `fed`.
 fn Zone.survey(edit self, fed: Int) {
   claim @entered == old @entered
 
-  drawn = @rollers.drawn(fed)
-  @fast.retain(fiber => fiber.head + fiber.length > drawn)
-
-  @crowd.clear()
-  for slow in @slow {
-    head = fed - slow.fiber.head
-    @crowd.add_slow(head - slow.fiber.length, head)
-  }
-
-  for fiber in @fast {
-    head = @rollers.gap + drawn - fiber.head
-    @crowd.add_fast(head - fiber.length, head)
-  }
-
-  @crowd.settle()
+  // These are the places on the two ropes that are at the fast pair now.
+  on_fed = fed - @rollers.gap
+  on_drawn = @rollers.drawn(fed)
+  @fast.retain(fiber => fiber.head + fiber.length > on_drawn)
+  @crowd.survey(max(on_fed, 0), @fast, on_fed - on_drawn)
 }
 
 // Wears down a floating fiber's grip for one step. If it lets go, this returns the moment.
 fn SlowFiber.drag(edit self, crowd: Crowd, fed: Int, slip: F64) -> Int? {
-  head = fed - @fiber.head
-  tail = head - @fiber.length
-  if tail < 0 { return none }  // The slow pair still holds it.
+  if @fiber.head + @fiber.length > fed { return none }  // The slow pair still holds it.
 
-  wear = slip * crowd.fast_share(tail, head)
+  wear = slip * crowd.fast_share(@fiber)
   if wear <= @grip {
     @grip -= wear
     return none
@@ -165,6 +157,7 @@ fn Zone.advance(edit self, fed: Int, edit rng: Rng) {
       @slow.swap_remove(index)
     }
 
+    @crowd.remove_slow(fiber)
     fast = @rollers.speed_up(fiber, moment)
     @fast.push(fast)
     @delivery.receive(fast)
@@ -181,10 +174,10 @@ pub fn draw(take rope: Rope, pass: Pass, edit rng: Rng) -> Drawn {
 
   rollers = Rollers(pass)
   delivery = Delivery { start: rollers.drawn(rollers.start_up()), end: rollers.drawn(rope.length) }
-  var zone = Zone { rollers, crowd: Crowd(rollers.gap), delivery }, fed = 0
-  rope.fibers.sort_by_int(fiber => fiber.head)
+  var zone = Zone { rollers, crowd: Crowd(rope, rollers.gap), delivery }, fed = 0
+  rope.fibers.sort_by_int(fiber => rollers.quiet_until(fiber))
   for fiber in rope.fibers {
-    while fed < fiber.head {
+    while fed < rope.length and fed + step <= rollers.quiet_until(fiber) {
       zone.advance(fed, edit rng)
       fed += step
     }
