@@ -22,7 +22,7 @@
       "microns": 29,
       "stretch_percent": 30,
       "lengths_mm": [
-        20, 25, 25, 27, 29, 31, 32, 35, 35, 37, 41, 42, 43, 47, 47, 50, 50, 50, 51, 52,
+        10, 18, 25, 27, 29, 31, 32, 35, 35, 37, 41, 42, 43, 47, 47, 50, 50, 50, 51, 52,
         52, 52, 53, 53, 54, 55, 55, 56, 56, 57, 57, 57, 58, 59, 60, 61, 61, 62, 62, 63,
         63, 66, 67, 69, 70, 72, 72, 73, 73, 74, 75, 75, 76, 77, 89, 91, 92, 94, 97, 122
       ]

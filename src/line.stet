@@ -31,7 +31,6 @@ pub type Stage {
   pub readonly pass: Pass,
   pub readonly ledger: Ledger,
   pub readonly breaks_percent: Hundredths,
-  pub readonly length: Int,
   pub readonly evenness: Evenness,
 }
   claim is_balanced(@ledger)
@@ -78,7 +77,6 @@ fn run_pass(take fed: Rope, pass: Pass, number: Int, edit rng: Rng) -> (Stage, R
     pass,
     ledger: drawn.ledger,
     breaks_percent: drawn.ledger.breaks_percent() else fail Stop.nothing_left(number),
-    length: drawn.rope.length,
     evenness: evenness.measure(drawn.rope) else fail Stop.nothing_left(number),
   }
 

@@ -3,38 +3,56 @@ import io
 import json
 import system
 import ./carding
+import ./chart
 import ./line { Sample }
 import ./mill { Mill }
 import ./report
 
 // Follows alpaca fibers through a mill's rollers.
-data Options { command: Command }
+data Options {
+  seed: Int?,  // draw other fibers than the file's seed does
+  command: Command,
+}
 
 type Command =
   | example                               // print a mill file to start from
-  | simulate(file: cli.FileOrDash, Seed)  // predict the yarn that the file's settings make
+  | simulate(file: cli.FileOrDash, View)  // chart the yarn that the file's settings make
+  | profile(file: cli.FileOrDash)         // print that yarn's weight at each centimeter, as CSV
 
-data Seed {
-  seed: Int?,  // draw other fibers than the file's seed does
+type Meters = mill.Hundredths where it >= 0
+
+data View {
+  at: Meters?,  // show a close-up this many meters along, and not at the worst place
 }
 
 Options is cli.Cli { command as "COMMAND" }
-Seed is cli.Cli
+View is cli.Cli { at as "--at METERS" }
 
-fn read_mill(file: cli.FileOrDash, options: Seed) -> Mill {
+data BeyondTheYarn { cuts: Int }
+
+fn read_mill(file: cli.FileOrDash, seed: Int?) -> Mill {
   var entered = mill.parse(io.reader_or_stdin(file.path()).read_all())
-  if options.seed is some(seed) { entered.seed = seed }
+  if seed is some(chosen) { entered.seed = chosen }
   entered
 }
 
-fn run(command: Command) -> List<u8> {
-  match command {
+fn simulate(entered: Mill, view: View) -> Text {
+  outcome = line.run(Sample(entered), entered.passes)
+  cuts = outcome.yarn().evenness.cuts.size
+  close_up_at = view.at.map(meters => meters.units)  // A cut is a hundredth of a meter.
+  if close_up_at is some(cut) and cut > cuts { fail BeyondTheYarn { cuts } }
+  report.simulation(outcome, entered.max_breaks_percent, close_up_at)
+}
+
+fn profile(entered: Mill) -> Text {
+  report.profile(line.run(Sample(entered), entered.passes).yarn().evenness)
+}
+
+fn run(options: Options) -> List<u8> {
+  match options.command {
     :example => copy mill.example
-    :simulate(file, options) => {
-      entered = read_mill(file, options)
-      outcome = line.run(Sample(entered), entered.passes)
-      report.simulation(outcome, entered.max_breaks_percent).into_bytes()
-    }
+    :simulate(file, view) => simulate(read_mill(file, options.seed), view).into_bytes()
+    :profile(file) => profile(read_mill(file, options.seed)).into_bytes()
   }
 }
 
@@ -49,13 +67,15 @@ fn explain(stop: line.Stop) -> Text {
 
 fn main() -> u8 {
   options = cli.read<Options>("rollers") catch e { return cli.report(e) }
-  output = run(options.command) catch e {
+  output = run(options) catch e {
     message = match e {
       io.Error(reason) => "{reason}"
       json.Error(reason) => "{reason}"
       carding.TooManyFibers(_) =>
         "the sample has over {carding.max_fibers.with_commas()} fibers, so lower sample_m"
       line.Stop(stop) => explain(stop)
+      BeyondTheYarn(yarn) =>
+        "--at is beyond the yarn, which ends at {chart.position_m(yarn.cuts)} m"
     }
 
     return io.report(2, "rollers: {system.unquoted_line(message)}")

@@ -1,4 +1,5 @@
 // These tests run the real main on a simulated machine.
+import csv
 import server/scenarios { CommandResult, run_command }
 import ./helpers { small_mill }
 
@@ -50,5 +51,26 @@ test "a file that can't be used is explained" with scenarios {
       == refused("must be JSON, but has a syntax error at line 3, column 1")
     expect run_command("simulate -", input: json.encode(entered).replace(`"ropes":4`, `"ropes":5`))
       == refused(`"passes[0]": has more ropes than the machine's capacity`)
+  })
+}
+
+test "the close-up can be put anywhere on the yarn" with scenarios {
+  with_mill(small_mill(), () => {
+    expect run_command("simulate mill.json").stdout.contains(", the worst place\n")
+    moved = run_command("simulate mill.json --at 5.5").stdout
+    expect moved.contains("Close-up around 5.50 m\n") and moved.contains(" 4.45 m ")
+    expect run_command("simulate mill.json --at 15")
+      == refused("--at is beyond the yarn, which ends at 13.77 m")
+  })
+}
+
+test "the profile has the yarn that the report describes" with scenarios {
+  with_mill(small_mill(), () => {
+    rows = csv.rows(run_command("profile mill.json").stdout, ',')
+    expect rows[0] == ["position_m", "tex", "fault"] and rows[101][0] == "1.00"
+    expect Set.of(rows[1..].map(row => row[2])) == Set.of(["", "thin", "thick"])
+
+    mean = rows[1..].filter_map(row => row[1].to_float()).sum() / F64(rows.size - 1)
+    expect run_command("simulate mill.json").stdout.contains("13.8 m of {mean.to_fixed(1)} tex")
   })
 }

@@ -1,6 +1,7 @@
 // Puts a run into words and tables for the operator.
 import unicode
-import ./evenness { Evenness, cut_length, fault_percent }
+import ./chart
+import ./evenness { Evenness, cut_length, fault_at, fault_percent }
 import ./ledger { Ledger }
 import ./line { Run }
 import ./mill { Hundredths, Pass, Percent }
@@ -47,7 +48,7 @@ fn yarn_summary(run: Run, limit: Percent) -> Text {
   yarn = run.yarn().evenness
   verdict = if run.is_within(limit) { "within" } else { "OVER" }
   """
-    Yarn: {meters(run.yarn().length)} of {yarn.mean_tex.to_fixed(1)} tex, about {yarn.fibers_across.to_fixed(0)} fibers across.
+    Yarn: {meters(yarn.cuts.size * cut_length)} of {yarn.mean_tex.to_fixed(1)} tex, about {yarn.fibers_across.to_fixed(0)} fibers across.
     In 100 m: {per_100_m(yarn.thick_places, yarn)} thick and {per_100_m(yarn.thin_places, yarn)} thin places (over {fault_percent}% off the mean).
     Breakage: {run.breaks_percent()}%, which is {verdict} the limit of {short(limit)}%.
 
@@ -81,6 +82,34 @@ fn ledger_table(run: Run) -> Text {
   table_of(rows)
 }
 
-pub fn simulation(run: Run, limit: Percent) -> Text {
-  [passes_table(run), yarn_summary(run, limit), ledger_table(run)].join("\n")
+fn charts(yarn: Evenness, close_up_at: Int?) -> Text {
+  cut = close_up_at else chart.worst_cut(yarn)
+  place = if close_up_at is none { ", the worst place" } else { "" }
+  """
+    Thickness along the yarn: █ the middle half of each stretch, ░ its extremes
+    {chart.draw(yarn, chart.whole(yarn))}
+    Close-up around {chart.position_m(cut)} m{place}
+    {chart.draw(yarn, chart.around(yarn, cut))}
+    """
+}
+
+// `close_up_at` is a cut of the yarn. Without it, the close-up is of the worst place.
+pub fn simulation(run: Run, limit: Percent, close_up_at: Int? = none) -> Text {
+  [
+    passes_table(run),
+    yarn_summary(run, limit),
+    charts(run.yarn().evenness, close_up_at),
+    ledger_table(run),
+  ].join("\n")
+}
+
+// Each centimeter's weight, as CSV.
+pub fn profile(yarn: Evenness) -> Text {
+  var text = "position_m,tex,fault\n"
+  for cut, tex in yarn.cuts {
+    fault = fault_at(tex, yarn.mean_tex)?.name else ""
+    text.add("{chart.position_m(cut)},{tex.to_fixed(2)},{fault}\n")
+  }
+
+  text
 }
