@@ -47,7 +47,18 @@ pub fn Run.passes(self) -> List<Pass> { @stages.map(stage => stage.pass) }
 
 pub fn Run.breaks_percent(self) -> Hundredths { @stages.sum(stage => stage.breaks_percent) }
 
-pub fn Run.is_within(self, limit: Percent) -> Bool { @breaks_percent() <= limit }
+pub fn Run.is_within(self, limit: Percent) -> Bool {
+  claim result == (@stages.sum(stage => stage.breaks_percent.units) <= limit.units)
+
+  // However the passes are added up, none of them breaks more than the limit allows.
+  claim if result {
+    every stage in @stages {
+      stage.ledger.breaks * 100_00 <= limit.units * stage.ledger.entered
+    }
+  }
+
+  @breaks_percent() <= limit
+}
 
 // Each rope has to outlast the start-up and the taper, with as much again left to measure.
 fn needed_length(fed: Rope, pass: Pass) -> Int {

@@ -1,0 +1,85 @@
+// Decides what may be recommended. The search only proposes settings, and can't make an Advice.
+import parallel
+import ./line { Run, Sample }
+import ./mill { Mill, Pass, Passes, Percent, Ratio }
+
+// What a recommendation may change in one pass.
+pub data Setting { gap_mm: Int, ropes: Int }
+
+// Returns the operator's pass with this setting, or none if its machine can't take it. The ratio
+// follows the ropes, to the nearest hundredth, so that the pass delivers the same weight.
+pub fn adjust(pass: Pass, setting: Setting) -> Pass? {
+  claim if result is some(new) {
+    new.machine == pass.machine and new.gap_mm == setting.gap_mm and new.ropes == setting.ropes
+  }
+
+  claim if result is some(new) { can_replace(new, pass) }
+  claim if setting.gap_mm == pass.gap_mm and setting.ropes == pass.ropes { result == pass }
+
+  machine = pass.machine
+  if not (1 <= setting.ropes <= machine.capacity) { return none }
+  if not (machine.min_gap_mm <= setting.gap_mm <= machine.max_gap_mm) { return none }
+
+  hundredths = (2 * pass.ratio.units * setting.ropes + pass.ropes) / (2 * pass.ropes)
+  if not (100 <= hundredths <= machine.max_ratio.units) { return none }
+  Pass { gap_mm: setting.gap_mm, ratio: Ratio.units(hundredths), ropes: setting.ropes, machine }
+}
+
+// The operator's own machine can be set to `new`, and what it then delivers, which goes by ropes
+// over ratio, is within half a percent of the weight that it delivers now.
+pub spec fn can_replace(new: Pass, now: Pass) -> Bool {
+  1 <= new.ropes <= now.machine.capacity
+    and now.machine.min_gap_mm <= new.gap_mm <= now.machine.max_gap_mm
+    and 100 <= new.ratio.units <= now.machine.max_ratio.units
+    and 200 * (new.ropes * now.ratio.units - now.ropes * new.ratio.units).abs()
+      <= now.ropes * new.ratio.units
+}
+
+pub fn adjust_all(passes: Passes, settings: [Setting]) -> Passes? {
+  require settings.size == passes.size
+  claim if result is some(adjusted) {
+    adjusted.size == passes.size
+      and every index, new in adjusted { can_replace(new, passes[index]) }
+  }
+
+  var adjusted = List<Pass>()
+  for index, pass in passes { adjusted.push(try adjust(pass, settings[index])) }
+  adjusted
+}
+
+// Returns none if the passes make no yarn. A sample of the wrong length is still a failure, since
+// passing over such a setting would bias the search without the operator's knowing.
+pub fn try_out(sample: Sample, passes: Passes) -> Run? {
+  claim if succeeds and result is some(run) { run.passes() == passes }
+
+  line.run(sample, passes) catch line.Stop.nothing_left(_) { return none }
+}
+
+// A setting that has kept to the limit on two separate samples. The search picks whatever did best
+// on the first, so it may have been lucky there.
+pub type Advice {
+  pub readonly current: List<Pass>,
+  pub readonly limit: Percent,
+  pub readonly run: Run,
+  pub readonly check: Run,
+}
+  claim @run.is_within(@limit) and @check.is_within(@limit)
+  claim @check.passes() == @run.passes()
+  claim @run.stages.size == @current.size
+  claim every index, stage in @run.stages { can_replace(stage.pass, @current[index]) }
+
+// Runs the settings on both samples, and returns none unless they can be recommended.
+pub fn approve(mill: Mill, samples: [Sample; 2], settings: [Setting]) -> Advice? {
+  require settings.size == mill.passes.size
+  claim if succeeds and result is some(advice) {
+    advice.current == mill.passes and advice.limit == mill.max_breaks_percent
+  }
+
+  passes = try adjust_all(mill.passes, settings)
+  runs = parallel.map(samples, sample => try_out(sample, passes))
+  run = try runs[0]
+  check = try runs[1]
+  limit = mill.max_breaks_percent
+  if not (run.is_within(limit) and check.is_within(limit)) { return none }
+  Advice { current: mill.passes, limit, run, check }
+}

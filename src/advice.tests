@@ -1,0 +1,33 @@
+import ./helpers { pass_of, small_mill }
+
+fn with_ropes(pass: Pass, ropes: Int) -> Pass? { adjust(pass, Setting { gap_mm: 50, ropes }) }
+
+test "the ratio follows the ropes, as far as the machine allows" {
+  expect with_ropes(pass_of(90, 4, 3), 2) == pass_of(50, 2.67, 2)
+  expect with_ropes(pass_of(90, 4, 2), 4) == pass_of(50, 8, 4)
+  expect with_ropes(pass_of(90, 4.01, 2), 4) is none  // too fast
+  expect with_ropes(pass_of(90, 1.9, 2), 1) is none   // slower than the slow pair
+  expect with_ropes(pass_of(90, 1, 1), each(-1, 0, 5)) is none
+  expect adjust(pass_of(90, 4, 2), Setting { gap_mm: each(39, 101), ropes: 2 }) is none
+}
+
+const narrow: List<Setting> = [Setting { gap_mm: 60, ropes: 2 }, Setting { gap_mm: 60, ropes: 2 }]
+
+test "a setting has to keep to the limit on both samples, and may be right on it" {
+  var mill = small_mill()
+  passes = [pass_of(60, 4, 2), pass_of(60, 4, 2)]
+  samples = each([Sample(mill, 0), Sample(mill, 1)], [Sample(mill, 1), Sample(mill, 0)])
+  breaks = samples.map(sample => line.run(sample, passes).breaks_percent()).sorted()
+  expect breaks[0] < breaks[1]
+
+  mill.max_breaks_percent = breaks[1]
+  expect approve(mill, samples, narrow)?.run == line.run(samples[0], passes)
+  mill.max_breaks_percent = breaks[1] - 0.01
+  expect approve(mill, samples, narrow) is none
+}
+
+test "a setting that makes no yarn isn't approved" {
+  var mill = small_mill()
+  for edit lot in mill.lots { lot.lengths_mm = [11] }
+  expect approve(mill, [Sample(mill, 0), Sample(mill, 1)], narrow) is none
+}
