@@ -1,0 +1,159 @@
+// Looks for the setting that makes the most even yarn. There are far too many to try them all, so
+// it picks a good start, and then changes one thing at a time for as long as that helps.
+import parallel
+import ./advice { Advice, Setting }
+import ./line { Run, Sample }
+import ./mill { Hundredths, Mill, Pass }
+
+// A smaller gain in CV is mostly the luck of the sample, and not worth resetting a machine for.
+const least_gain = 0.005
+
+const start_gap_count = 8
+const gap_changes_mm = [-32, -16, -8, -4, -2, -1, 1, 2, 4, 8, 16, 32]
+
+// A setting for each pass.
+type Plan = List<Setting>
+
+fn plan_of(passes: [Pass]) -> Plan {
+  passes.map(pass => Setting { gap_mm: pass.gap_mm, ropes: pass.ropes })
+}
+
+fn nearest_gap(pass: Pass, gap_mm: Int) -> Int {
+  gap_mm.clamp(pass.machine.min_gap_mm, pass.machine.max_gap_mm)
+}
+
+// The widest gap and the lowest ratio break the fewest fibers.
+fn gentlest(pass: Pass) -> Setting {
+  var setting = Setting { gap_mm: pass.machine.max_gap_mm, ropes: 1 }
+  while advice.adjust(pass, setting) is none { setting.ropes += 1 }
+  setting
+}
+
+// A fiber breaks in the narrowest gap that it meets, so the best gaps tend to be alike. Starting
+// with them alike also keeps one pass from using up the whole limit.
+fn starts(passes: [Pass]) -> List<Plan> {
+  low = passes.map(pass => Int(pass.machine.min_gap_mm)).min() else panic("there is a pass")
+  high = passes.map(pass => Int(pass.machine.max_gap_mm)).max() else panic("there is a pass")
+  var plans = List.filled_by(start_gap_count, rung => {
+    gap_mm = low + (high - low) * rung / (start_gap_count - 1)
+    passes.map(pass => Setting { gap_mm: nearest_gap(pass, gap_mm), ropes: pass.ropes })
+  })
+
+  plans.push(passes.map(pass => gentlest(pass)))
+  plans
+}
+
+// A kind of change, to one pass by its index or to all of them.
+type Move = all_gaps | gap(Int) | ropes(Int)
+
+fn with_gaps_moved(passes: [Pass], from: Int, to: Int) -> List<Plan> {
+  gap_changes_mm.map(change => {
+    var plan = plan_of(passes)
+    for index in from..to {
+      plan[index].gap_mm = nearest_gap(passes[index], plan[index].gap_mm + change)
+    }
+
+    plan
+  })
+}
+
+fn neighbors(passes: [Pass], move: Move) -> List<Plan> {
+  match move {
+    :all_gaps => with_gaps_moved(passes, 0, passes.size)
+    :gap(index) => with_gaps_moved(passes, index, index + 1)
+    :ropes(index) => List.filled_by(passes[index].machine.capacity, fewer => {
+      var plan = plan_of(passes)
+      plan[index].ropes = fewer + 1
+      plan
+    })
+  }
+}
+
+fn cv_of(run: Run) -> F64 { run.yarn().evenness.cv_percent }
+
+// How a plan did on the first sample.
+type Score { plan: Plan, cv_percent: F64, breaks_percent: Hundredths }
+
+pub type Search {
+  mill: Mill,
+  samples: [Sample; 2],
+  seen: Set<Plan> = Set(),
+  scores: List<Score> = [],
+  pub readonly best: Advice? = none,
+}
+  claim if @best is some(found) {
+    found.current == @mill.passes and found.limit == @mill.max_breaks_percent
+  }
+
+// How many settings made yarn, and the least breakage of any.
+pub fn Search.tried(self) -> Int { @scores.size }
+pub fn Search.least_breaks(self) -> Hundredths? { @scores.map(score => score.breaks_percent).min() }
+
+fn score(mill: Mill, sample: Sample, plan: Plan) -> Score? {
+  run = try advice.try_out(sample, try advice.adjust_all(mill.passes, plan))
+  Score { plan, cv_percent: cv_of(run), breaks_percent: run.breaks_percent() }
+}
+
+// Tries the plans that are new, and returns true if one of them is better than the best so far.
+fn Search.consider(edit self, plans: [Plan]) -> Bool {
+  claim identical(@mill, old @mill)
+
+  var fresh = List<Plan>()
+  for plan in plans {
+    if @seen.add(plan) { fresh.push(plan) }
+  }
+
+  scores = parallel.map(fresh, plan => score(@mill, @samples[0], plan)).filter_map(found => found)
+  @scores.extend(scores)
+
+  (to_beat, check_to_beat) = match @best {
+    some(best) => (cv_of(best.run) * (1.0 - least_gain), cv_of(best.check))
+    none => (F64.infinity(), F64.infinity())
+  }
+
+  for scored in scores.sorted_by(scored => scored.cv_percent) {
+    if scored.cv_percent >= to_beat or scored.breaks_percent > @mill.max_breaks_percent { continue }
+    approved = advice.approve(@mill, @samples, scored.plan) else continue
+    if cv_of(approved.check) < check_to_beat {
+      @best = approved
+      return true
+    }
+  }
+
+  false
+}
+
+// Tries each kind of change once, and returns true if any helped. The last pass goes first, since
+// no later one evens out its clumps.
+fn Search.improve(edit self) -> Bool {
+  claim identical(@mill, old @mill)
+
+  var moves: List<Move> = [:all_gaps]
+  for index in reverse 0..@mill.passes.size { moves.extend([:ropes(index), :gap(index)]) }
+
+  var has_improved = false
+  for move in moves {
+    best = @best else return false
+    if @consider(neighbors(best.run.passes(), move)) { has_improved = true }
+  }
+
+  has_improved
+}
+
+pub fn search(mill: Mill, sample: Sample, check_sample: Sample) -> Search {
+  claim if succeeds and result.best is some(found) {
+    found.run.is_within(mill.max_breaks_percent) and found.check.is_within(mill.max_breaks_percent)
+  }
+
+  claim if succeeds and result.best is some(found) {
+    every index, stage in found.run.stages { advice.can_replace(stage.pass, mill.passes[index]) }
+  }
+
+  var state = Search { mill, samples: [sample, check_sample] }
+
+  // The operator's own setting goes first, so that it stays unless another is clearly better.
+  _ = state.consider([plan_of(mill.passes)])
+  _ = state.consider(starts(mill.passes))
+  while state.improve() {}
+  state
+}

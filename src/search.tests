@@ -1,0 +1,64 @@
+import ./helpers { pass_of, small_mill }
+
+fn search_in(mill: Mill) -> Search { search(mill, Sample(mill, 0), Sample(mill, 1)) }
+
+fn best_for(mill: Mill) -> Advice {
+  search_in(mill).best else panic("some setting is gentle enough")
+}
+
+test "a wide gap is narrowed as far as the limit allows" {
+  var mill = small_mill()
+  mill.rope.sample_m = 12
+  mill.passes = [pass_of(100, 8, 4)]
+  mill.max_breaks_percent = each(0, 10, 30)
+  sample = Sample(mill)
+  found = best_for(mill).run
+
+  // Every setting of this one machine is tried, and the search has to come close to the best.
+  var least_cv = F64.infinity()
+  for gap_mm in 40..=100 {
+    for ropes in 1..=4 {
+      run = line.run(sample, [pass_of(gap_mm, mill.passes[0].ratio.div(4, :down) * ropes, ropes)])
+      if run.breaks_percent() <= mill.max_breaks_percent { least_cv = min(least_cv, cv_of(run)) }
+    }
+  }
+
+  expect found.breaks_percent() <= mill.max_breaks_percent
+  expect found.stages[0].pass.gap_mm < 90
+  expect cv_of(found) < least_cv * 1.05
+}
+
+test "an uneven rope calls for more ropes, and the yarn keeps its weight" {
+  var mill = small_mill()
+  mill.rope.unevenness_percent = 40
+  mill.rope.sample_m = 12
+  mill.passes = [pass_of(80, 2, 1)]
+  found = best_for(mill).run.yarn()
+  expect found.pass.ropes >= 3
+  now = line.run(Sample(mill), mill.passes).yarn()
+  expect (found.evenness.mean_tex / now.evenness.mean_tex - 1.0).abs() < 0.05
+}
+
+test "a setting that breaks too much is replaced, even by a less even one" {
+  var mill = small_mill()
+  mill.max_breaks_percent = 0
+  mill.passes = [pass_of(40, 4, 2), pass_of(40, 4, 2)]
+  expect line.run(Sample(mill), mill.passes).ledger.breaks > 0
+  expect line.run(Sample(mill), best_for(mill).run.passes()).ledger.breaks == 0
+}
+
+test "fewer ropes are found if only a low ratio spares the longest fibers" {
+  var mill = small_mill()
+  mill.max_breaks_percent = 0
+  mill.lots[0].lengths_mm = [50, 110]
+  mill.passes = [pass_of(100, 8, 4)]
+  expect best_for(mill).run.passes() == [pass_of(100, 2, 1)]
+}
+
+test "nothing is recommended if every setting breaks too much" {
+  var mill = small_mill()
+  mill.lots[0].lengths_mm = [200]
+  result = search_in(mill)
+  expect result.best is none
+  expect result.least_breaks() is some(least) and least > 5
+}
