@@ -7,6 +7,7 @@ import ./chart
 import ./line { Sample }
 import ./mill { Mill }
 import ./report
+import ./search
 
 // Follows alpaca fibers through a mill's rollers.
 data Options {
@@ -17,6 +18,7 @@ data Options {
 type Command =
   | example                               // print a mill file to start from
   | simulate(file: cli.FileOrDash, View)  // chart the yarn that the file's settings make
+  | recommend(file: cli.FileOrDash)       // find the gaps and ropes that make the most even yarn
   | profile(file: cli.FileOrDash)         // print that yarn's weight at each centimeter, as CSV
 
 type Meters = mill.Hundredths where it >= 0
@@ -29,6 +31,7 @@ Options is cli.Cli { command as "COMMAND" }
 View is cli.Cli { at as "--at METERS" }
 
 data BeyondTheYarn { cuts: Int }
+data NoSetting { limit: mill.Percent, least_breaks: mill.Hundredths }
 
 fn read_mill(file: cli.FileOrDash, seed: Int?) -> Mill {
   var entered = mill.parse(io.reader_or_stdin(file.path()).read_all())
@@ -44,6 +47,25 @@ fn simulate(entered: Mill, view: View) -> Text {
   report.simulation(outcome, entered.max_breaks_percent, close_up_at)
 }
 
+fn recommend(entered: Mill) -> Text {
+  claim before report.recommendation(_, found, _) {
+    found.run.is_within(entered.max_breaks_percent)
+      and found.check.is_within(entered.max_breaks_percent)
+      and found.current == entered.passes
+  }
+
+  sample = Sample(entered)
+  now = line.run(sample, entered.passes)
+  if Terminal.is_terminal(:error) { io.print_error("Trying settings, which may take a minute…") }
+  searched = search.search(entered, sample, Sample(entered, 1))
+  found = searched.best else fail NoSetting {
+    limit: entered.max_breaks_percent,
+    least_breaks: searched.least_breaks() else panic("the present setting made yarn"),
+  }
+
+  report.recommendation(now, found, searched.tried())
+}
+
 fn profile(entered: Mill) -> Text {
   report.profile(line.run(Sample(entered), entered.passes).yarn().evenness)
 }
@@ -52,6 +74,7 @@ fn run(options: Options) -> List<u8> {
   match options.command {
     :example => copy mill.example
     :simulate(file, view) => simulate(read_mill(file, options.seed), view).into_bytes()
+    :recommend(file) => recommend(read_mill(file, options.seed)).into_bytes()
     :profile(file) => profile(read_mill(file, options.seed)).into_bytes()
   }
 }
@@ -74,11 +97,15 @@ fn main() -> u8 {
       carding.TooManyFibers(_) =>
         "the sample has over {carding.max_fibers.with_commas()} fibers, so lower sample_m"
       line.Stop(stop) => explain(stop)
+      NoSetting(found) => "no setting kept to the breakage limit of {found.limit}% on both samples. The least breakage was {found.least_breaks}%"
       BeyondTheYarn(yarn) =>
         "--at is beyond the yarn, which ends at {chart.position_m(yarn.cuts)} m"
     }
 
-    return io.report(2, "rollers: {system.unquoted_line(message)}")
+    return io.report(
+      if e is NoSetting(_) { 1 } else { 2 },
+      "rollers: {system.unquoted_line(message)}",
+    )
   }
 
   io.write_stdout(output) catch e { return io.report(3, "rollers: output was lost: {e}") }

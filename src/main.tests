@@ -74,3 +74,52 @@ test "the profile has the yarn that the report describes" with scenarios {
     expect run_command("simulate mill.json").stdout.contains("13.8 m of {mean.to_fixed(1)} tex")
   })
 }
+
+// A row's new gap, ropes and ratio. Each is written as "90 → 62" or "keep 2".
+fn recommended_in(row: Str) -> List<Text> {
+  words = row.replace("keep", "_ →").words().list()
+  [words[4], words[7], words[10]]
+}
+
+test "entering the recommended setting gives the yarn that was promised" with scenarios {
+  with_mill(small_mill(), () => {
+    var entered = small_mill()
+    output = run_command("recommend mill.json").stdout
+    expect output.starts_with("Recommended setting (")
+    for index, row in output.lines()[3..5] {
+      [gap, ropes, ratio] = recommended_in(row) else panic("there are three columns")
+      entered.passes[index] = helpers.pass_of(
+        gap.to_int() else panic("a gap is whole"),
+        mill.Hundredths.read(ratio) else panic("a ratio is a number"),
+        ropes.to_int() else panic("ropes are whole"),
+      )
+    }
+
+    again = run_command("simulate -", input: json.encode(entered)).stdout
+    expect again.contains("which is within the limit of 5%") and output.ends_with(again)
+  })
+}
+
+test "a setting that can't be bettered is kept" with scenarios {
+  var entered = small_mill()
+  entered.passes = [helpers.pass_of(100, 8, 1)]
+  entered.passes[0].machine.min_gap_mm = 100
+  with_mill(entered, () => {
+    expect run_command("recommend mill.json").stdout.lines()[..4] == [
+      "Keep the present setting. None was clearly better (1 setting tried, with a breakage limit of 5%).",
+      "",
+      "Pass       Gap mm   Ropes   Ratio",
+      "1 frame  keep 100  keep 1  keep 8",
+    ]
+  })
+}
+
+test "if every setting breaks too much, none is printed" with scenarios {
+  var entered = small_mill()
+  entered.lots[0].lengths_mm = [200]
+  with_mill(entered, () => {
+    result = run_command("recommend mill.json")
+    expect result.exit_code == 1 and result.stdout == ""
+    expect result.stderr.starts_with("rollers: no setting kept to the breakage limit of 5.00%")
+  })
+}

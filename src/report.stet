@@ -1,5 +1,6 @@
 // Puts a run into words and tables for the operator.
 import unicode
+import ./advice { Advice }
 import ./chart
 import ./evenness { Evenness, cut_length, fault_at, fault_percent }
 import ./ledger { Ledger }
@@ -100,6 +101,61 @@ pub fn simulation(run: Run, limit: Percent, close_up_at: Int? = none) -> Text {
     yarn_summary(run, limit),
     charts(run.yarn().evenness, close_up_at),
     ledger_table(run),
+  ].join("\n")
+}
+
+fn change(now: Str, new: Str) -> Text {
+  if now == new { "keep {now}" } else { "{now} → {new}" }
+}
+
+fn changes_table(found: Advice) -> Text {
+  var rows: List<List<Text>> = [["Pass", "Gap mm", "Ropes", "Ratio"]]
+  for index, new in found.run.passes() {
+    now = found.current[index]
+    rows.push([
+      label(index, new),
+      change("{now.gap_mm}", "{new.gap_mm}"),
+      change("{now.ropes}", "{new.ropes}"),
+      change(short(now.ratio), short(new.ratio)),
+    ])
+  }
+
+  table_of(rows)
+}
+
+fn comparison_row(title: Str, run: Run) -> List<Text> {
+  yarn = run.yarn().evenness
+  [
+    title,
+    yarn.mean_tex.to_fixed(1),
+    yarn.cv_percent.to_fixed(1),
+    per_100_m(yarn.thick_places, yarn),
+    per_100_m(yarn.thin_places, yarn),
+    "{run.breaks_percent()}",
+  ]
+}
+
+pub fn recommendation(now: Run, found: Advice, tried: Int) -> Text {
+  scope =
+    "{tried.with_noun("setting", "settings")} tried, with a breakage limit of {short(found.limit)}%"
+  heading = if found.run.passes() == found.current {
+    "Keep the present setting. None was clearly better ({scope}).\n"
+  } else {
+    "Recommended setting ({scope})\n"
+  }
+
+  comparison = table_of([
+    ["", "Tex", "CV %", "Thick/100 m", "Thin/100 m", "Breaks %"],
+    comparison_row("Now", now),
+    comparison_row("Recommended", found.run),
+    comparison_row("  on fresh fibers", found.check),
+  ])
+  [
+    heading,
+    changes_table(found),
+    comparison,
+    "With the recommended setting:\n",
+    simulation(found.run, found.limit),
   ].join("\n")
 }
 

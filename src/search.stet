@@ -145,6 +145,7 @@ pub fn search(mill: Mill, sample: Sample, check_sample: Sample) -> Search {
     found.run.is_within(mill.max_breaks_percent) and found.check.is_within(mill.max_breaks_percent)
   }
 
+  claim if succeeds and result.best is some(found) { found.current == mill.passes }
   claim if succeeds and result.best is some(found) {
     every index, stage in found.run.stages { advice.can_replace(stage.pass, mill.passes[index]) }
   }
