@@ -8,6 +8,9 @@ import ./mill { Hundredths, Mill, Pass }
 // A smaller gain in CV is mostly the luck of the sample, and not worth resetting a machine for.
 const least_gain = 0.005
 
+// Only used to propose gaps, each of which is then tried on the real fibers.
+const weak_fiber_stretch = 0.3
+
 const start_gap_count = 8
 const gap_changes_mm = [-32, -16, -8, -4, -2, -1, 1, 2, 4, 8, 16, 32]
 
@@ -57,15 +60,41 @@ fn with_gaps_moved(passes: [Pass], from: Int, to: Int) -> List<Plan> {
   })
 }
 
+// A higher ratio breaks more at the same gap. So at the limit, more ropes are of no use without a
+// wider gap, and fewer allow a narrower one. This estimates the gap at which the same fibers break.
+fn matching_gap(pass: Pass, ropes: Int) -> Int {
+  ratio = F64(pass.ratio)
+  new_ratio = ratio * F64(ropes) / F64(pass.ropes)
+  if new_ratio <= 1.0 { return pass.machine.min_gap_mm }
+  if ratio == 1.0 { return pass.machine.max_gap_mm }
+
+  // The share of the longest unbroken fiber that the gap has to span.
+  now = (ratio - 1.0) / (ratio - 1.0 + weak_fiber_stretch)
+  new = (new_ratio - 1.0) / (new_ratio - 1.0 + weak_fiber_stretch)
+  (F64(pass.gap_mm) * new / now).ceil()
+    .to_int_clamped(pass.machine.min_gap_mm, pass.machine.max_gap_mm)
+}
+
+fn with_other_ropes(passes: [Pass], index: Int) -> List<Plan> {
+  pass = passes[index]
+  var plans = List<Plan>()
+  for ropes in 1..=pass.machine.capacity {
+    if ropes == pass.ropes { continue }
+    for gap_mm in [Int(pass.gap_mm), matching_gap(pass, ropes)] {
+      var plan = plan_of(passes)
+      plan[index] = Setting { gap_mm, ropes }
+      plans.push(plan)
+    }
+  }
+
+  plans
+}
+
 fn neighbors(passes: [Pass], move: Move) -> List<Plan> {
   match move {
     :all_gaps => with_gaps_moved(passes, 0, passes.size)
     :gap(index) => with_gaps_moved(passes, index, index + 1)
-    :ropes(index) => List.filled_by(passes[index].machine.capacity, fewer => {
-      var plan = plan_of(passes)
-      plan[index].ropes = fewer + 1
-      plan
-    })
+    :ropes(index) => with_other_ropes(passes, index)
   }
 }
 

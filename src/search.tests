@@ -6,26 +6,39 @@ fn best_for(mill: Mill) -> Advice {
   search_in(mill).best else panic("some setting is gentle enough")
 }
 
-test "a wide gap is narrowed as far as the limit allows" {
+test "the search comes close to the best of all a machine's settings" {
+  set_time_limit(120s)
   var mill = small_mill()
   mill.rope.sample_m = 12
   mill.passes = [pass_of(100, 8, 4)]
-  mill.max_breaks_percent = each(0, 10, 30)
   sample = Sample(mill)
-  found = best_for(mill).run
-
-  // Every setting of this one machine is tried, and the search has to come close to the best.
-  var least_cv = F64.infinity()
+  var runs = List<Run>()
   for gap_mm in 40..=100 {
     for ropes in 1..=4 {
-      run = line.run(sample, [pass_of(gap_mm, mill.passes[0].ratio.div(4, :down) * ropes, ropes)])
-      if run.breaks_percent() <= mill.max_breaks_percent { least_cv = min(least_cv, cv_of(run)) }
+      runs.push(line.run(sample, [pass_of(gap_mm, Hundredths(2 * ropes), ropes)]))
     }
   }
 
-  expect found.breaks_percent() <= mill.max_breaks_percent
-  expect found.stages[0].pass.gap_mm < 90
-  expect cv_of(found) < least_cv * 1.05
+  for limit in [0, 10, 30] {
+    mill.max_breaks_percent = Hundredths(limit)
+    found = best_for(mill).run
+    expect found.breaks_percent() <= mill.max_breaks_percent
+    expect found.stages[0].pass.gap_mm < 90
+    expect runs.all(run => {
+      run.breaks_percent() > mill.max_breaks_percent or cv_of(found) < cv_of(run) * 1.05
+    })
+  }
+}
+
+test "more ropes are found even if they need a wider gap too" {
+  var mill = small_mill()
+  mill.max_breaks_percent = 0
+  mill.rope.unevenness_percent = 40
+  mill.rope.sample_m = 12
+
+  // Any more ropes break the longest fibers at this gap, and a wider one alone is no more even.
+  mill.passes = [pass_of(62, 2, 1)]
+  expect best_for(mill).run.stages[0].pass.ropes >= 3
 }
 
 test "an uneven rope calls for more ropes, and the yarn keeps its weight" {
