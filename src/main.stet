@@ -31,6 +31,7 @@ Options is cli.Cli { command as "COMMAND" }
 View is cli.Cli { at as "--at METERS" }
 
 data BeyondTheYarn { cuts: Int }
+data Untried { stop: line.Stop }
 data NoSetting { limit: mill.Percent, least_breaks: mill.Hundredths }
 
 fn read_mill(file: cli.FileOrDash, seed: Int?) -> Mill {
@@ -57,7 +58,10 @@ fn recommend(entered: Mill) -> Text {
   sample = Sample(entered)
   now = line.run(sample, entered.passes)
   if Terminal.is_terminal(:error) { io.print_error("Trying settings, which may take a minute…") }
-  searched = search.search(entered, sample, Sample(entered, 1))
+  searched = search.search(entered, sample, Sample(entered, 1)) catch line.Stop(stop) {
+    fail Untried { stop }
+  }
+
   found = searched.best else fail NoSetting {
     limit: entered.max_breaks_percent,
     least_breaks: searched.least_breaks() else panic("the present setting made yarn"),
@@ -97,6 +101,7 @@ fn main() -> u8 {
       carding.TooManyFibers(_) =>
         "the sample has over {carding.max_fibers.with_commas()} fibers, so lower sample_m"
       line.Stop(stop) => explain(stop)
+      Untried(untried) => "a setting couldn't be tried: {explain(untried.stop)}"
       NoSetting(found) => "no setting kept to the breakage limit of {found.limit}% on both samples. The least breakage was {found.least_breaks}%"
       BeyondTheYarn(yarn) =>
         "--at is beyond the yarn, which ends at {chart.position_m(yarn.cuts)} m"

@@ -123,3 +123,52 @@ test "if every setting breaks too much, none is printed" with scenarios {
     expect result.stderr.starts_with("rollers: no setting kept to the breakage limit of 5.00%")
   })
 }
+
+test "a sample that is too short for some of the settings is refused, and they aren't skipped"
+    with scenarios {
+  var entered = small_mill()
+  entered.rope.sample_m = 1
+  entered.passes = [helpers.pass_of(90, 2, 1)]
+  entered.passes[0].machine.min_gap_mm = 90
+  entered.passes[0].machine.max_gap_mm = 90
+  with_mill(entered, () => {
+    expect run_command("simulate mill.json").exit_code == 0
+    expect run_command("recommend mill.json") == refused(
+      "a setting couldn't be tried: pass 1 gets 1.0 m of rope and needs 1.1 m, so raise sample_m"
+    )
+  })
+}
+
+data AnyPass { gap_mm: mill.GapMm, ratio: mill.Ratio, ropes: mill.RopeCount, hold_mm: mill.HoldMm }
+
+// The rope is as light as can be, and the fibers are coarse, so that there are few of them.
+test "any fibers and settings give a report or a reason, and never a panic" (
+  lengths_mm: mill.Lengths,
+  stretch_percent: mill.Percent,
+  unevenness_percent: mill.Unevenness,
+  first: AnyPass,
+  second: AnyPass?,
+) {
+  set_time_limit(120s)
+  var entered = small_mill()
+  entered.rope = mill.CardedRope { grams_per_m: 0.01, unevenness_percent, sample_m: 5 }
+  entered.lots = [
+    mill.Lot { name: "a", share_percent: 100, microns: 40, stretch_percent, lengths_mm },
+  ]
+  entered.passes = [first, second].filter_map(given => given).map(given => mill.Pass {
+    gap_mm: given.gap_mm,
+    ratio: given.ratio,
+    ropes: given.ropes,
+    machine: mill.Machine {
+      name: "frame",
+      capacity: 64,
+      min_gap_mm: 20,
+      max_gap_mm: 1000,
+      max_ratio: 200,
+      hold_mm: given.hold_mm,
+    },
+  })
+
+  text = simulate(entered, View { at: none }) catch line.Stop(_) { return }
+  expect text.contains("Whole line") and not text.contains("NaN") and not text.contains("inf")
+}
