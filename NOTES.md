@@ -14,3 +14,20 @@
 4. Only whole ropes are combined, at least one and never more than the machine takes.
 5. A recommended setting is one that my machines can be set to, and it keeps my yarn's weight.
 6. The same file and seed always give the same answer.
+
+## Other rules that a user would notice
+- A piece shorter than 12 mm drops out as short waste.
+- What a pass delivers while its first two gaps of rope are fed is start-up waste. The machine stops
+  when the last of the rope has been fed, and whatever hasn't passed the fast pair is still inside.
+  Both are a fixed length, so their share shrinks as the sample grows.
+- Each rope that is fed to a pass has to be four times as long as the gap and as its longest fiber.
+  Otherwise the sample is refused, and so is a recommendation that would have to skip such a setting.
+- Fibers vary in strength, from half of their lot's `stretch_percent` to one and a half times it.
+- A pass's breakage leaves out the fibers that are still inside, and is rounded up to 0.01%. A setting
+  that is exactly on the limit is within it.
+- `simulate` shows a setting that is over the limit, says so, and exits with 0.
+- A thick or thin place is a run of centimeters that are more than 30% off the mean weight. The
+  tapered start of the yarn isn't measured, and positions count from the end of the taper.
+- The search aims at the lowest CV in the final yarn. It gives up a setting that is within the limit
+  only for one whose CV is lower by over a two-hundredth, and is also lower on a second sample.
+- An unknown name in the mill file is refused. A file named `-` is standard input.
