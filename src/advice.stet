@@ -47,10 +47,15 @@ pub fn adjust_all(passes: Passes, settings: [Setting]) -> Passes? {
   adjusted
 }
 
+// This is just what the sample gives when it goes through the run's passes.
+pub spec fn is_run_of(run: Run, sample: Sample) -> Bool {
+  run.passes().size > 0 and line.run(sample, run.passes()) returns again and identical(run, again)
+}
+
 // Returns none if the passes make no yarn. A sample of the wrong length is still a failure, since
 // passing over such a setting would bias the search without the operator's knowing.
 pub fn try_out(sample: Sample, passes: Passes) -> Run? {
-  claim if succeeds and result is some(run) { run.passes() == passes }
+  claim if succeeds and result is some(run) { run.passes() == passes and is_run_of(run, sample) }
 
   line.run(sample, passes) catch line.Stop.nothing_left(_) { return none }
 }
@@ -73,6 +78,10 @@ pub fn approve(mill: Mill, samples: [Sample; 2], settings: [Setting]) -> Advice?
   require settings.size == mill.passes.size
   claim if succeeds and result is some(advice) {
     advice.current == mill.passes and advice.limit == mill.max_breaks_percent
+  }
+
+  claim if succeeds and result is some(advice) {
+    is_run_of(advice.run, samples[0]) and is_run_of(advice.check, samples[1])
   }
 
   passes = try adjust_all(mill.passes, settings)

@@ -21,6 +21,8 @@ pub data Sample { rope: Rope, rng: Rng }
 
 // One seed gives any number of independent samples.
 pub fn Sample.new(mill: Mill, number: Int = 0) -> Sample {
+  claim before random.stream(seed, index) { seed == mill.seed and index == number }
+
   var rng = random.stream(mill.seed, number)
   carded = carding.card(mill.rope, mill.lots, edit rng)
   Sample { rope: carded, rng }
@@ -43,7 +45,12 @@ pub type Run { pub readonly stages: List<Stage>, pub readonly ledger: Ledger }
 
 pub fn Run.yarn(self) -> read Stage { @stages[@stages.size - 1] }
 
-pub fn Run.passes(self) -> List<Pass> { @stages.map(stage => stage.pass) }
+pub fn Run.passes(self) -> List<Pass> {
+  claim result.size == @stages.size
+    and every index, stage in @stages { result[index] == stage.pass }
+
+  @stages.map(stage => stage.pass)
+}
 
 pub fn Run.breaks_percent(self) -> Hundredths { @stages.sum(stage => stage.breaks_percent) }
 

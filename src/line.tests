@@ -37,6 +37,17 @@ test "a sample repeats exactly, and the next sample differs" {
   expect run(Sample(mill, 1), mill.passes) != first
 }
 
+test "the second sample shares no fibers with the first, or with a nearby seed's" (seed: i32) {
+  var mill = small_mill()
+  mill.rope.sample_m = 1
+  mill.seed = seed
+  second = Set.of(Sample(mill, 1).rope.fibers)
+  for other in Int(seed) - 1..=Int(seed) + 1 {
+    mill.seed = other
+    expect not Sample(mill, 0).rope.fibers.any(fiber => second.has(fiber))
+  }
+}
+
 test "a sample that can't be followed to the end says why" {
   var mill = small_mill()
   expect run(Sample(mill), [pass_of(90, 1, 4), pass_of(90, 4, 4)]) fails Stop.too_short(

@@ -2,6 +2,7 @@ import cli
 import io
 import json
 import system
+import ./advice { can_replace, is_run_of }
 import ./carding
 import ./chart
 import ./line { Sample }
@@ -30,6 +31,9 @@ data View {
 Options is cli.Cli { command as "COMMAND" }
 View is cli.Cli { at as "--at METERS" }
 
+// The claims on `recommend` are about every recommendation, since nothing else may word one.
+claim never uses report.recommendation except [recommend]
+
 data BeyondTheYarn { cuts: Int }
 data Untried { stop: line.Stop }
 data NoSetting { limit: mill.Percent, least_breaks: mill.Hundredths }
@@ -53,7 +57,25 @@ fn recommend(entered: Mill) -> Text {
     found.run.is_within(entered.max_breaks_percent)
       and found.check.is_within(entered.max_breaks_percent)
       and found.current == entered.passes
+      and found.limit == entered.max_breaks_percent
   }
+
+  claim before report.recommendation(_, found, _) {
+    found.run.stages.size == entered.passes.size
+      and every index, stage in found.run.stages { can_replace(stage.pass, entered.passes[index]) }
+  }
+
+  // The present and the recommended setting are compared on the fibers that `simulate` follows, and
+  // the check is of the same setting on a second sample.
+  claim before report.recommendation(present, found, _) {
+    present.passes() == entered.passes
+      and found.check.passes() == found.run.passes()
+      and is_run_of(present, Sample(entered, 0))
+      and is_run_of(found.run, Sample(entered, 0))
+      and is_run_of(found.check, Sample(entered, 1))
+  }
+
+  claim if succeeds { last report.recommendation returned text and result == text }
 
   sample = Sample(entered)
   now = line.run(sample, entered.passes)

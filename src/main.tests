@@ -100,6 +100,32 @@ test "entering the recommended setting gives the yarn that was promised" with sc
   })
 }
 
+test "the figures on fresh fibers are from a second sample, and the others from the first"
+    with scenarios {
+  var entered = small_mill()
+  entered.max_breaks_percent = 100
+  entered.passes = [helpers.pass_of(50, 8, 1)]
+  entered.passes[0].machine.min_gap_mm = 50
+  entered.passes[0].machine.max_gap_mm = 50
+  breaks = [0, 1].map(number => line.run(Sample(entered, number), entered.passes).breaks_percent())
+  expect breaks[0] != breaks[1]
+  with_mill(entered, () => {
+    rows = run_command("recommend mill.json").stdout.lines()[6..9]
+    expect rows[0].starts_with("Now") and rows[0].ends_with(" {breaks[0]}")
+    expect rows[1].starts_with("Recommended") and rows[1].ends_with(" {breaks[0]}")
+    expect rows[2].starts_with("  on fresh fibers") and rows[2].ends_with(" {breaks[1]}")
+
+    // With the limit between the two, the setting was only lucky on one of them.
+    var strict = copy entered
+    strict.max_breaks_percent = max(breaks[0], breaks[1]) - 0.01
+    expect breaks[0] <= strict.max_breaks_percent
+    expect run_command("recommend -", input: json.encode(strict)) == CommandResult {
+      exit_code: 1,
+      stderr: "rollers: no setting kept to the breakage limit of {strict.max_breaks_percent}% on both samples. The least breakage was {breaks[0]}%\n",
+    }
+  })
+}
+
 test "a setting that can't be bettered is kept" with scenarios {
   var entered = small_mill()
   entered.passes = [helpers.pass_of(100, 8, 1)]

@@ -1,7 +1,7 @@
 // Looks for the setting that makes the most even yarn. There are far too many to try them all, so
 // it picks a good start, and then changes one thing at a time for as long as that helps.
 import parallel
-import ./advice { Advice, Setting }
+import ./advice { Advice, Setting, is_run_of }
 import ./line { Run, Sample }
 import ./mill { Hundredths, Mill, Pass }
 
@@ -113,6 +113,9 @@ pub type Search {
   claim if @best is some(found) {
     found.current == @mill.passes and found.limit == @mill.max_breaks_percent
   }
+  claim if @best is some(found) {
+    is_run_of(found.run, @samples[0]) and is_run_of(found.check, @samples[1])
+  }
 
 // How many settings made yarn, and the least breakage of any.
 pub fn Search.tried(self) -> Int { @scores.size }
@@ -125,7 +128,7 @@ fn score(mill: Mill, sample: Sample, plan: Plan) -> Score? {
 
 // Tries the plans that are new, and returns true if one of them is better than the best so far.
 fn Search.consider(edit self, plans: [Plan]) -> Bool {
-  claim identical(@mill, old @mill)
+  claim identical(@mill, old @mill) and identical(@samples, old @samples)
 
   var fresh = List<Plan>()
   for plan in plans {
@@ -155,7 +158,7 @@ fn Search.consider(edit self, plans: [Plan]) -> Bool {
 // Tries each kind of change once, and returns true if any helped. The last pass goes first, since
 // no later one evens out its clumps.
 fn Search.improve(edit self) -> Bool {
-  claim identical(@mill, old @mill)
+  claim identical(@mill, old @mill) and identical(@samples, old @samples)
 
   var moves: List<Move> = [:all_gaps]
   for index in reverse 0..@mill.passes.size { moves.extend([:ropes(index), :gap(index)]) }
@@ -177,6 +180,10 @@ pub fn search(mill: Mill, sample: Sample, check_sample: Sample) -> Search {
   claim if succeeds and result.best is some(found) { found.current == mill.passes }
   claim if succeeds and result.best is some(found) {
     every index, stage in found.run.stages { advice.can_replace(stage.pass, mill.passes[index]) }
+  }
+
+  claim if succeeds and result.best is some(found) {
+    is_run_of(found.run, sample) and is_run_of(found.check, check_sample)
   }
 
   var state = Search { mill, samples: [sample, check_sample] }
