@@ -8,7 +8,7 @@ import random { Rng }
 import ./crowd { Crowd }
 import ./ledger { Ledger, is_balanced }
 import ./mill { Pass, Ratio }
-import ./rope { Fiber, Rope, mm }
+import ./rope { Fiber, Rope, length_of, mm }
 
 const step = 2 * mm
 
@@ -50,6 +50,13 @@ fn snap(fiber: Fiber, at: Int) -> (Fiber, Fiber) {
   claim result.0.length > 0 and result.1.length > 0
   claim result.0.length + result.1.length == fiber.length
 
+  // The pieces lie end to end where the fiber did, and are as heavy and as strong as it was.
+  claim result.0.head == fiber.head and result.1.head == result.0.head + result.0.length
+  claim result.0.length == at
+  claim every piece in [result.0, result.1] {
+    piece.millitex == fiber.millitex and piece.stretch_per_mille == fiber.stretch_per_mille
+  }
+
   (
     Fiber { ..fiber, length: at },
     Fiber { ..fiber, head: fiber.head + at, length: fiber.length - at },
@@ -65,12 +72,17 @@ type Delivery {
   too_short: Size = 0,
   too_early: Size = 0,
   too_late: Size = 0,
+  not_kept: ProofOnly<List<Fiber>> = proof_only([]),
 }
+  claim @not_kept.size == @too_short + @too_early + @too_late
 
 spec fn Delivery.received(self) -> Int { @kept.size + @too_short + @too_early + @too_late }
 
+spec fn Delivery.received_length(self) -> Int { length_of(@kept) + length_of(@not_kept) }
+
 fn Delivery.receive(edit self, fiber: Fiber) {
   claim @received() == (old self).received() + 1
+  claim @received_length() == (old self).received_length() + fiber.length
 
   if fiber.head >= @end {
     @too_late += 1
@@ -80,7 +92,10 @@ fn Delivery.receive(edit self, fiber: Fiber) {
     @too_early += 1
   } else {
     @kept.push(Fiber { ..fiber, head: fiber.head - @start })
+    return
   }
+
+  @not_kept = proof_only(@not_kept + [fiber])
 }
 
 // A fiber at the slow speed. `grip` is how much further fast fibers can slide along all of its
@@ -99,8 +114,14 @@ type Zone {
 }
   claim @entered + @breaks == @slow.size + @delivery.received()
 
+// The length of all the fibers and pieces that have entered, wherever they are now.
+spec fn Zone.length(self) -> Int {
+  @slow.sum(slow => slow.fiber.length) + @delivery.received_length()
+}
+
 fn Zone.admit(edit self, fiber: Fiber, edit rng: Rng) {
   claim @entered == old @entered + 1
+  claim @length() == (old self).length() + fiber.length
 
   @slow.push(SlowFiber { fiber, grip: -F64(@rollers.hold) * (1.0 - rng.float()).ln() })
   @entered += 1
@@ -108,7 +129,7 @@ fn Zone.admit(edit self, fiber: Fiber, edit rng: Rng) {
 
 // Records in `crowd` where the fast fibers lie at the moment `fed`.
 fn Zone.survey(edit self, fed: Int) {
-  claim @entered == old @entered
+  claim @entered == old @entered and @length() == (old self).length()
 
   // These are the places on the two ropes that are at the fast pair now.
   on_fed = fed - @rollers.gap
@@ -132,7 +153,7 @@ fn SlowFiber.drag(edit self, crowd: Crowd, fed: Int, slip: F64) -> Int? {
 
 // Turns the rollers by one step, from the moment `fed`.
 fn Zone.advance(edit self, fed: Int, edit rng: Rng) {
-  claim @entered == old @entered
+  claim @entered == old @entered and @length() == (old self).length()
 
   @survey(fed)
   slip = F64(@rollers.drawn(step) - step)
@@ -164,7 +185,8 @@ fn Zone.advance(edit self, fed: Int, edit rng: Rng) {
   }
 }
 
-pub data Drawn { rope: Rope, ledger: Ledger }
+// `left_out` has the fibers that are still inside or waste.
+pub data Drawn { rope: Rope, ledger: Ledger, left_out: ProofOnly<List<Fiber>> }
 
 // Runs a rope through the rollers, and stops them when the last of it has been fed.
 pub fn draw(take rope: Rope, pass: Pass, edit rng: Rng) -> Drawn {
@@ -172,12 +194,21 @@ pub fn draw(take rope: Rope, pass: Pass, edit rng: Rng) -> Drawn {
   claim result.ledger.entered == old rope.fibers.size
   claim result.ledger.delivered == result.rope.fibers.size
 
+  // However often fibers break, no length is lost or made.
+  claim result.left_out.size
+    == result.ledger.inside + result.ledger.short_waste + result.ledger.start_up_waste
+  claim length_of(result.rope.fibers) + length_of(result.left_out) == length_of(old rope.fibers)
+
   rollers = Rollers(pass)
   delivery = Delivery { start: rollers.drawn(rollers.start_up()), end: rollers.drawn(rope.length) }
   var zone = Zone { rollers, crowd: Crowd(rope, rollers.gap), delivery }, fed = 0
   rope.fibers.sort_by_int(fiber => rollers.quiet_until(fiber))
-  for fiber in rope.fibers {
+  for index, fiber in rope.fibers {
+    invariant zone.length() == length_of(rope.fibers[..index])
+
     while fed < rope.length and fed + step <= rollers.quiet_until(fiber) {
+      invariant zone.length() == length_of(rope.fibers[..index])
+
       zone.advance(fed, edit rng)
       fed += step
     }
@@ -186,6 +217,8 @@ pub fn draw(take rope: Rope, pass: Pass, edit rng: Rng) -> Drawn {
   }
 
   while fed < rope.length {
+    invariant zone.length() == length_of(rope.fibers)
+
     zone.advance(fed, edit rng)
     fed += step
   }
@@ -200,5 +233,10 @@ pub fn draw(take rope: Rope, pass: Pass, edit rng: Rng) -> Drawn {
   }
 
   length = zone.delivery.end - zone.delivery.start
-  Drawn { rope: Rope { length, fibers: zone.delivery.kept }, ledger }
+  spec left_out = zone.delivery.not_kept + zone.slow.map(slow => slow.fiber)
+  Drawn {
+    rope: Rope { length, fibers: zone.delivery.kept },
+    ledger,
+    left_out: proof_only(left_out),
+  }
 }

@@ -37,6 +37,10 @@ test "a fiber breaks only if the pairs stretch it further than it can go" {
   expect draw_a_meter([fiber_mm(300, 400)], pass_with(100, 1)).ledger.breaks == 0
 }
 
+test "the pieces of a broken fiber lie end to end where it did" {
+  expect snap(fiber_mm(300, 120), 45 * mm) == (fiber_mm(300, 45), fiber_mm(345, 75))
+}
+
 test "a very long fiber breaks until its pieces fit, and none of its length is lost" (seed: Int) {
   drawn = draw_a_meter([fiber_mm(200, 500)], pass_with(100, 6), seed)
   pieces = drawn.rope.fibers

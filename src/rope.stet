@@ -12,6 +12,8 @@ pub data Fiber {
   stretch_per_mille: u16,  // how far it stretches before it breaks
 }
 
+pub spec fn length_of(fibers: [Fiber]) -> Int { fibers.sum(fiber => fiber.length) }
+
 // Every head is from 0 up to `length`, though tails may hang out beyond that. The fibers are in no
 // particular order.
 pub data Rope { length: Int, fibers: List<Fiber> }
