@@ -38,8 +38,16 @@ fn Rollers.speed_up(self, fiber: Fiber, moment: Int) -> Fiber {
   Fiber { ..fiber, head: @drawn(moment) + left_to_go }
 }
 
-// A fiber that is longer than the gap is stretched between the pairs until its tail is let go.
+// A fiber that is longer than the gap is stretched between the pairs until its tail is let go. For
+// each millimeter that the slow pair still has to feed, the fast pair gains the ratio less one.
+spec fn is_overstretched(fiber: Fiber, gap: Int, ratio: Ratio) -> Bool {
+  gained = max(fiber.length - gap, 0) * (ratio.units - 100) / 100
+  fiber.length > gap and gained * 1000 > gap * fiber.stretch_per_mille
+}
+
 fn Rollers.breaks(self, fiber: Fiber) -> Bool {
+  claim result == is_overstretched(fiber, @gap, @ratio)
+
   stretched_by = @drawn(fiber.length - @gap) - (fiber.length - @gap)
   fiber.length > @gap and stretched_by * 1000 > @gap * fiber.stretch_per_mille
 }
@@ -113,10 +121,25 @@ type Zone {
   breaks: Size = 0,
 }
   claim @entered + @breaks == @slow.size + @delivery.received()
+  claim every fiber in @delivery.kept { not is_overstretched(fiber, @rollers.gap, @rollers.ratio) }
+
+// Nothing has broken, and nothing that has entered is going to.
+spec fn Zone.is_unharmed(self) -> Bool {
+  @breaks == 0 and every slow in @slow {
+    not is_overstretched(slow.fiber, @rollers.gap, @rollers.ratio)
+  }
+}
 
 // The length of all the fibers and pieces that have entered, wherever they are now.
 spec fn Zone.length(self) -> Int {
   @slow.sum(slow => slow.fiber.length) + @delivery.received_length()
+}
+
+// What is known of a zone once these fibers have entered it.
+spec fn Zone.has_taken(self, fibers: [Fiber]) -> Bool {
+  @length() == length_of(fibers)
+    and (@is_unharmed()
+      or any fiber in fibers { is_overstretched(fiber, @rollers.gap, @rollers.ratio) })
 }
 
 fn Zone.admit(edit self, fiber: Fiber, edit rng: Rng) {
@@ -154,6 +177,7 @@ fn SlowFiber.drag(edit self, crowd: Crowd, fed: Int, slip: F64) -> Int? {
 // Turns the rollers by one step, from the moment `fed`.
 fn Zone.advance(edit self, fed: Int, edit rng: Rng) {
   claim @entered == old @entered and @length() == (old self).length()
+  claim if (old self).is_unharmed() { @is_unharmed() }
 
   @survey(fed)
   slip = F64(@rollers.drawn(step) - step)
@@ -194,6 +218,15 @@ pub fn draw(take rope: Rope, pass: Pass, edit rng: Rng) -> Drawn {
   claim result.ledger.entered == old rope.fibers.size
   claim result.ledger.delivered == result.rope.fibers.size
 
+  // No fiber that should have broken is delivered whole, and none breaks without cause.
+  claim every fiber in result.rope.fibers {
+    not is_overstretched(fiber, pass.gap_mm * mm, pass.ratio)
+  }
+
+  claim if result.ledger.breaks > 0 {
+    any fiber in old rope.fibers { is_overstretched(fiber, pass.gap_mm * mm, pass.ratio) }
+  }
+
   // However often fibers break, no length is lost or made.
   claim result.left_out.size
     == result.ledger.inside + result.ledger.short_waste + result.ledger.start_up_waste
@@ -204,10 +237,10 @@ pub fn draw(take rope: Rope, pass: Pass, edit rng: Rng) -> Drawn {
   var zone = Zone { rollers, crowd: Crowd(rope, rollers.gap), delivery }, fed = 0
   rope.fibers.sort_by_int(fiber => rollers.quiet_until(fiber))
   for index, fiber in rope.fibers {
-    invariant zone.length() == length_of(rope.fibers[..index])
+    invariant zone.has_taken(rope.fibers[..index])
 
     while fed < rope.length and fed + step <= rollers.quiet_until(fiber) {
-      invariant zone.length() == length_of(rope.fibers[..index])
+      invariant zone.has_taken(rope.fibers[..index])
 
       zone.advance(fed, edit rng)
       fed += step
@@ -217,7 +250,7 @@ pub fn draw(take rope: Rope, pass: Pass, edit rng: Rng) -> Drawn {
   }
 
   while fed < rope.length {
-    invariant zone.length() == length_of(rope.fibers)
+    invariant zone.has_taken(rope.fibers)
 
     zone.advance(fed, edit rng)
     fed += step
