@@ -38,10 +38,26 @@ pub type Stage {
   claim is_balanced(@ledger)
   claim @ledger.entered > @ledger.inside and @breaks_percent >= 0
   claim @ledger.breaks * 100_00 <= @breaks_percent.units * (@ledger.entered - @ledger.inside)
+  claim @ledger.breaks * 100_00 > (@breaks_percent.units - 1) * (@ledger.entered - @ledger.inside)
 
 pub type Run { pub readonly stages: List<Stage>, pub readonly ledger: Ledger }
   claim @stages.size > 0
   claim is_balanced(@ledger)
+
+  // The line's account is that of its passes, each of which is fed what the last delivered.
+  claim is_total_of(@ledger, @stages)
+  claim every index in 1..@stages.size {
+    @stages[index].ledger.entered == @stages[index - 1].ledger.delivered
+  }
+
+spec fn is_total_of(total: Ledger, stages: [Stage]) -> Bool {
+  total.entered == (stages.first()?.ledger.entered else total.delivered)
+    and total.delivered == (stages.last()?.ledger.delivered else total.entered)
+    and total.breaks == stages.sum(stage => stage.ledger.breaks)
+    and total.inside == stages.sum(stage => stage.ledger.inside)
+    and total.short_waste == stages.sum(stage => stage.ledger.short_waste)
+    and total.start_up_waste == stages.sum(stage => stage.ledger.start_up_waste)
+}
 
 pub fn Run.yarn(self) -> read Stage { @stages[@stages.size - 1] }
 
@@ -52,7 +68,11 @@ pub fn Run.passes(self) -> List<Pass> {
   @stages.map(stage => stage.pass)
 }
 
-pub fn Run.breaks_percent(self) -> Hundredths { @stages.sum(stage => stage.breaks_percent) }
+pub fn Run.breaks_percent(self) -> Hundredths {
+  claim result.units == @stages.sum(stage => stage.breaks_percent.units)
+
+  @stages.sum(stage => stage.breaks_percent)
+}
 
 pub fn Run.is_within(self, limit: Percent) -> Bool {
   claim result == (@stages.sum(stage => stage.breaks_percent.units) <= limit.units)
@@ -85,6 +105,12 @@ fn run_pass(take fed: Rope, pass: Pass, number: Int, edit rng: Rng) -> (Stage, R
       and result.0.ledger.delivered == result.1.fibers.size
   }
 
+  // The stage tells of one trip through this pass's rollers, and the rope is what came out of them.
+  claim before rollers.draw(_, setting, _) { setting == pass and not rollers.draw called }
+  claim if succeeds {
+    last rollers.draw returned out and result.0.ledger == out.ledger and result.1 == out.rope
+  }
+
   needed = needed_length(fed, pass)
   if fed.length < needed { fail Stop.too_short(number, fed.length, needed) }
   combined = rope.combine(fed, pass.ropes)
@@ -103,12 +129,23 @@ fn run_pass(take fed: Rope, pass: Pass, number: Int, edit rng: Rng) -> (Stage, R
 
 pub fn run(sample: Sample, passes: Passes) -> Run {
   claim if succeeds { result.ledger.entered == sample.rope.fibers.size }
-  claim if succeeds { result.ledger.delivered == result.yarn().ledger.delivered }
   claim if succeeds { result.passes() == passes }
+
+  // The first pass is fed the sample, and each later one the very rope that the last delivered.
+  claim before run_pass(given, _, _, _) {
+    if run_pass called {
+      last run_pass returned out and given == out.1
+    } else {
+      given == sample.rope
+    }
+  }
 
   var fed = copy sample.rope, rng = copy sample.rng
   var stages = List<Stage>(), total = Ledger(fed.fibers.size)
   for index, pass in passes {
+    invariant is_total_of(total, stages)
+    invariant stages.size == index and every at, stage in stages { stage.pass == passes[at] }
+
     (stage, delivered) = run_pass(fed, pass, index + 1, edit rng)
     total = total.followed_by(stage.ledger)
     stages.push(stage)
