@@ -53,6 +53,8 @@ fn Swells.pick_position(self, edit rng: Rng) -> Int {
 }
 
 pub fn card(carded: CardedRope, lots: [Lot], edit rng: Rng) -> Rope {
+  claim if succeeds { result.holds_its_fibers() }
+
   if lots.sum(lot => fiber_count(carded, lot)) > max_fibers { fail TooManyFibers {} }
 
   swells = Swells(carded, edit rng)

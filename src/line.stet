@@ -17,7 +17,8 @@ pub type Stop =
   | nothing_left(pass: Int)
 
 // Fibers to try settings on. Each run of a sample begins with the same fibers and the same luck.
-pub data Sample { rope: Rope, rng: Rng }
+pub type Sample { pub readonly rope: Rope, rng: Rng }
+  claim @rope.holds_its_fibers()
 
 // One seed gives any number of independent samples.
 pub fn Sample.new(mill: Mill, number: Int = 0) -> Sample {
@@ -95,9 +96,13 @@ fn needed_length(fed: Rope, pass: Pass) -> Int {
 
 // Returns what the pass did, and the rope that it delivered.
 fn run_pass(take fed: Rope, pass: Pass, number: Int, edit rng: Rng) -> (Stage, Rope) {
-  claim before rope.combine(_, count) {
-    count == pass.ropes and 1 <= count <= pass.machine.capacity
+  proved require fed.holds_its_fibers()
+  claim if succeeds { result.1.holds_its_fibers() }
+  claim before rope.combine(divided, count) {
+    divided == old fed and count == pass.ropes and 1 <= count <= pass.machine.capacity
   }
+
+  claim before rollers.draw(given, _, _) { last rope.combine returned ropes and given == ropes }
 
   claim if succeeds {
     result.0.pass == pass

@@ -45,6 +45,10 @@ spec fn is_overstretched(fiber: Fiber, gap: Int, ratio: Ratio) -> Bool {
   fiber.length > gap and gained * 1000 > gap * fiber.stretch_per_mille
 }
 
+spec fn Rollers.spares(self, fibers: [Fiber]) -> Bool {
+  every fiber in fibers { not is_overstretched(fiber, @gap, @ratio) }
+}
+
 fn Rollers.breaks(self, fiber: Fiber) -> Bool {
   claim result == is_overstretched(fiber, @gap, @ratio)
 
@@ -82,6 +86,7 @@ type Delivery {
   too_late: Size = 0,
   not_kept: ProofOnly<List<Fiber>> = proof_only([]),
 }
+  claim every fiber in @kept { 0 <= fiber.head < @end - @start }
   claim @not_kept.size == @too_short + @too_early + @too_late
 
 spec fn Delivery.received(self) -> Int { @kept.size + @too_short + @too_early + @too_late }
@@ -110,6 +115,8 @@ fn Delivery.receive(edit self, fiber: Fiber) {
 // surface before it goes with them.
 type SlowFiber { fiber: Fiber, grip: F64 }
 
+spec fn length_of_slow(fibers: [SlowFiber]) -> Int { fibers.sum(slow => slow.fiber.length) }
+
 // The space between the two pairs.
 type Zone {
   rollers: Rollers,
@@ -121,7 +128,7 @@ type Zone {
   breaks: Size = 0,
 }
   claim @entered + @breaks == @slow.size + @delivery.received()
-  claim every fiber in @delivery.kept { not is_overstretched(fiber, @rollers.gap, @rollers.ratio) }
+  claim @rollers.spares(@delivery.kept)
 
 // Nothing has broken, and nothing that has entered is going to.
 spec fn Zone.is_unharmed(self) -> Bool {
@@ -131,15 +138,11 @@ spec fn Zone.is_unharmed(self) -> Bool {
 }
 
 // The length of all the fibers and pieces that have entered, wherever they are now.
-spec fn Zone.length(self) -> Int {
-  @slow.sum(slow => slow.fiber.length) + @delivery.received_length()
-}
+spec fn Zone.length(self) -> Int { length_of_slow(@slow) + @delivery.received_length() }
 
 // What is known of a zone once these fibers have entered it.
 spec fn Zone.has_taken(self, fibers: [Fiber]) -> Bool {
-  @length() == length_of(fibers)
-    and (@is_unharmed()
-      or any fiber in fibers { is_overstretched(fiber, @rollers.gap, @rollers.ratio) })
+  @length() == length_of(fibers) and (@is_unharmed() or not @rollers.spares(fibers))
 }
 
 fn Zone.admit(edit self, fiber: Fiber, edit rng: Rng) {
@@ -183,6 +186,9 @@ fn Zone.advance(edit self, fed: Int, edit rng: Rng) {
   slip = F64(@rollers.drawn(step) - step)
   var index = 0
   while index < @slow.size {
+    invariant @length() == (old self).length()
+    invariant @rollers.spares(@delivery.kept)
+
     carried_at = @slow[index].drag(@crowd, fed, slip)
     var fiber = @slow[index].fiber
     gripped_at = fiber.head + @rollers.gap
@@ -202,6 +208,11 @@ fn Zone.advance(edit self, fed: Int, edit rng: Rng) {
       @slow.swap_remove(index)
     }
 
+    // What leaves is a fiber that held or a front piece, and it's all that is missing from the
+    // zone.
+    prove not is_overstretched(fiber, @rollers.gap, @rollers.ratio)
+    prove length_of_slow(@slow) + @delivery.received_length() + fiber.length == (old self).length()
+
     @crowd.remove_slow(fiber)
     fast = @rollers.speed_up(fiber, moment)
     @fast.push(fast)
@@ -217,6 +228,7 @@ pub fn draw(take rope: Rope, pass: Pass, edit rng: Rng) -> Drawn {
   claim is_balanced(result.ledger)
   claim result.ledger.entered == old rope.fibers.size
   claim result.ledger.delivered == result.rope.fibers.size
+  claim result.rope.holds_its_fibers()
 
   // No fiber that should have broken is delivered whole, and none breaks without cause.
   claim every fiber in result.rope.fibers {
