@@ -96,7 +96,8 @@ fn profile(entered: Mill) -> Text {
   report.profile(line.run(Sample(entered), entered.passes).yarn().evenness)
 }
 
-fn run(options: Options) -> List<u8> {
+// It has no clock and no chance but the seed's, so the same file and seed give the same answer.
+fn run(options: Options) -> List<u8> uses files.read, Stdin, Stderr, Terminal {
   match options.command {
     :example => copy mill.example
     :simulate(file, view) => simulate(read_mill(file, options.seed), view).into_bytes()

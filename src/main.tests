@@ -39,6 +39,17 @@ test "the same seed gives the same report, from a file or from standard input" w
   })
 }
 
+test "--seed takes the place of the file's seed, in every command" with scenarios {
+  command = each("simulate", "profile", "recommend")
+  var entered = small_mill()
+  entered.passes = [helpers.pass_of(100, 8, 1)]
+  with_mill(entered, () => {
+    chosen = run_command("{command} mill.json --seed -7")
+    expect chosen.exit_code == 0 and chosen != run_command("{command} mill.json")
+    expect chosen == run_command("{command} -", input: json.encode(Mill { ..entered, seed: -7 }))
+  })
+}
+
 test "a file that can't be used is explained" with scenarios {
   var entered = small_mill()
   entered.rope.sample_m = 1
