@@ -96,3 +96,115 @@ test "short fibers and wide gaps make clumps, and a firm hold prevents them" {
   expect clumping([95, 100], 220) > 1.5
   expect (clumping([95, 100], 220, hold_mm: 10_000) - 1.0).abs() < 0.1
 }
+
+// A plain version of a pass, which follows every fiber at every step and compares it with every
+// other. Like the real one, it rounds the ends of a fiber down to 2 mm when it looks for neighbors.
+data PlainFiber { fiber: Fiber, grip: F64? = none }
+
+fn alongside(fiber: Fiber, other: Fiber, shift: Int) -> Int {
+  from = max(fiber.head, other.head + shift)
+  to = min(fiber.head + fiber.length, other.head + other.length + shift)
+  max(to.floor_div(2000) - from.floor_div(2000), 0)
+}
+
+fn plain_fast_share(fiber: Fiber, slow: [PlainFiber], fast: [Fiber], shift: Int) -> F64 {
+  pulling = fast.sum(other => alongside(fiber, other, shift))
+  holding = slow.sum(other => alongside(fiber, other.fiber, 0))
+  if pulling == 0 { 0.0 } else { F64(pulling) / F64(pulling + holding) }
+}
+
+// Returns the fibers that took the fast speed, and how many never did.
+fn plain_pass(rope: Rope, pass: Pass, edit rng: Rng) -> (List<Fiber>, Size) {
+  gap = pass.gap_mm * 1000
+  percent = pass.ratio.units
+  var fast = List<Fiber>()
+  var slow = rope.fibers
+    .sorted_by(fiber => fiber.head + min(fiber.length, gap))
+    .map(fiber => PlainFiber { fiber })
+  for fed in 0..rope.length by 2000 {
+    // Luck has to be drawn in the same order, so a fiber gets its grip just before it matters.
+    for edit held in slow {
+      if held.grip is none and held.fiber.head + min(held.fiber.length, gap) < fed + 2000 {
+        held.grip = F64(-pass.machine.hold_mm * 1000) * (1.0 - rng.float()).ln()
+      }
+    }
+
+    shift = fed - gap - fed * percent / 100
+    shares = slow.map(held => plain_fast_share(held.fiber, slow, fast, shift))
+    var staying = List<PlainFiber>()
+    for index, held in slow {
+      var fiber = held.fiber, grip = held.grip, moment = fiber.head + gap
+      if fiber.head + fiber.length <= fed and grip is some(left) {
+        wear = F64(20 * (percent - 100)) * shares[index]
+        grip = left - wear
+        if wear > left {
+          moment = min(moment, fed + (2000.0 * left / wear).floor().to_int_clamped(0, 2000))
+        }
+      }
+
+      while moment < fed + 2000 and plain_breaks(fiber, gap, percent) {
+        at = rng.between(1, gap - 1)
+        fast.push(Fiber { ..fiber, head: moment * percent / 100, length: at })
+        fiber = Fiber { ..fiber, head: fiber.head + at, length: fiber.length - at }
+        moment += at
+      }
+
+      if moment < fed + 2000 {
+        fast.push(Fiber { ..fiber, head: moment * percent / 100 + fiber.head + gap - moment })
+      } else {
+        staying.push(PlainFiber { fiber, grip })
+      }
+    }
+
+    slow = staying
+  }
+
+  (fast, slow.size)
+}
+
+fn plain_breaks(fiber: Fiber, gap: Int, percent: Int) -> Bool {
+  (fiber.length - gap) * (percent - 100) / 100 > gap * fiber.stretch_per_mille / 1000
+}
+
+fn in_order(fibers: [Fiber]) -> List<Fiber> { fibers.sorted_by(f => (f.head, f.length)) }
+
+type ShortGap = Int where 20 <= it <= 60
+
+test "a pass moves, breaks and counts fibers as the plain version does" (
+  seed: Int,
+  gap_mm: ShortGap,
+  ratio: Ratio,
+  hold_mm: HoldMm,
+) {
+  var pass = pass_with(gap_mm, ratio), rng = random.new(seed)
+  pass.machine.hold_mm = hold_mm
+  gap = gap_mm * mm
+  length = 4 * gap + rng.below(gap)
+
+  // Just one fiber can break, since the order in which several would draw their luck is arbitrary.
+  var fibers = List<Fiber>()
+  for longest in [3 * gap] + List.filled(60, gap) {
+    head = rng.below(length)
+    fibers.push(Fiber { ..fiber_mm(0, 0), head, length: rng.between(mm, longest) })
+  }
+
+  var same_rng = copy rng
+  drawn = draw(Rope { length, fibers }, pass, edit rng)
+  (fast, still_slow) = plain_pass(Rope { length, fibers }, pass, edit same_rng)
+
+  start = 2 * gap * ratio.units / 100
+  end = length * ratio.units / 100
+  through = fast.filter(fiber => fiber.head < end)
+  whole = through.filter(fiber => fiber.length >= 12 * mm)
+  kept = whole.filter(fiber => fiber.head >= start)
+  expect drawn.rope.length == end - start
+  expect in_order(drawn.rope.fibers) == in_order(kept.map(f => Fiber { ..f, head: f.head - start }))
+  expect drawn.ledger == Ledger {
+    entered: 61,
+    breaks: fast.size + still_slow - 61,
+    delivered: kept.size,
+    inside: still_slow + fast.size - through.size,
+    short_waste: through.size - whole.size,
+    start_up_waste: whole.size - kept.size,
+  }
+}
