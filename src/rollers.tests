@@ -175,17 +175,19 @@ test "a pass moves, breaks and counts fibers as the plain version does" (
   gap_mm: ShortGap,
   ratio: Ratio,
   hold_mm: HoldMm,
+  is_whole_mm: Bool,  // so that fibers often end right on a step, or on the edge of a heading
 ) {
   var pass = pass_with(gap_mm, ratio), rng = random.new(seed)
   pass.machine.hold_mm = hold_mm
   gap = gap_mm * mm
-  length = 4 * gap + rng.below(gap)
+  grain = if is_whole_mm { mm } else { 1 }
+  length = 4 * gap + rng.below(gap) / grain * grain
 
   // Just one fiber can break, since the order in which several would draw their luck is arbitrary.
   var fibers = List<Fiber>()
   for longest in [3 * gap] + List.filled(60, gap) {
-    head = rng.below(length)
-    fibers.push(Fiber { ..fiber_mm(0, 0), head, length: rng.between(mm, longest) })
+    head = rng.below(length) / grain * grain
+    fibers.push(Fiber { ..fiber_mm(0, 0), head, length: rng.between(mm, longest) / grain * grain })
   }
 
   var same_rng = copy rng
