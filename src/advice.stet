@@ -16,6 +16,15 @@ pub fn adjust(pass: Pass, setting: Setting) -> Pass? {
   claim if result is some(new) { can_replace(new, pass) }
   claim if setting.gap_mm == pass.gap_mm and setting.ropes == pass.ropes { result == pass }
 
+  // No setting is passed over if the machine can take it, and the ratio that it calls for.
+  claim if 1 <= setting.ropes <= pass.machine.capacity
+      and pass.machine.min_gap_mm <= setting.gap_mm <= pass.machine.max_gap_mm
+      and 100 * pass.ropes
+        <= pass.ratio.units * setting.ropes
+        <= pass.machine.max_ratio.units * pass.ropes {
+    result is not none
+  }
+
   machine = pass.machine
   if not (1 <= setting.ropes <= machine.capacity) { return none }
   if not (machine.min_gap_mm <= setting.gap_mm <= machine.max_gap_mm) { return none }
@@ -25,10 +34,11 @@ pub fn adjust(pass: Pass, setting: Setting) -> Pass? {
   Pass { gap_mm: setting.gap_mm, ratio: Ratio.units(hundredths), ropes: setting.ropes, machine }
 }
 
-// The operator's own machine can be set to `new`, and what it then delivers, which goes by ropes
-// over ratio, is within half a percent of the weight that it delivers now.
+// `new` is on the operator's own machine, which can be set to it. What it then delivers, which goes
+// by ropes over ratio, is within half a percent of the weight that it delivers now.
 pub spec fn can_replace(new: Pass, now: Pass) -> Bool {
-  1 <= new.ropes <= now.machine.capacity
+  new.machine == now.machine
+    and 1 <= new.ropes <= now.machine.capacity
     and now.machine.min_gap_mm <= new.gap_mm <= now.machine.max_gap_mm
     and 100 <= new.ratio.units <= now.machine.max_ratio.units
     and 200 * (new.ropes * now.ratio.units - now.ropes * new.ratio.units).abs()
@@ -40,6 +50,12 @@ pub fn adjust_all(passes: Passes, settings: [Setting]) -> Passes? {
   claim if result is some(adjusted) {
     adjusted.size == passes.size
       and every index, new in adjusted { can_replace(new, passes[index]) }
+  }
+
+  claim if result is some(adjusted) {
+    every index, new in adjusted {
+      new.gap_mm == settings[index].gap_mm and new.ropes == settings[index].ropes
+    }
   }
 
   var adjusted = List<Pass>()

@@ -5,6 +5,7 @@ fn with_ropes(pass: Pass, ropes: Int) -> Pass? { adjust(pass, Setting { gap_mm: 
 test "the ratio follows the ropes, as far as the machine allows" {
   expect with_ropes(pass_of(90, 4, 3), 2) == pass_of(50, 2.67, 2)
   expect with_ropes(pass_of(90, 4, 2), 4) == pass_of(50, 8, 4)
+  expect with_ropes(pass_of(90, 2, 2), 1) == pass_of(50, 1, 1)
   expect with_ropes(pass_of(90, 4.01, 2), 4) is none  // too fast
   expect with_ropes(pass_of(90, 1.9, 2), 1) is none   // slower than the slow pair
   expect with_ropes(pass_of(90, 1, 1), each(-1, 0, 5)) is none

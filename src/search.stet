@@ -27,8 +27,17 @@ fn nearest_gap(pass: Pass, gap_mm: Int) -> Int {
 
 // The widest gap and the lowest ratio break the fewest fibers.
 fn gentlest(pass: Pass) -> Setting {
+  claim terminates
+  claim advice.adjust(pass, result) is not none
+
   var setting = Setting { gap_mm: pass.machine.max_gap_mm, ropes: 1 }
-  while advice.adjust(pass, setting) is none { setting.ropes += 1 }
+  while advice.adjust(pass, setting) is none {
+    invariant setting.gap_mm == pass.machine.max_gap_mm and 1 <= setting.ropes <= pass.ropes
+    decreases pass.ropes - setting.ropes
+
+    setting.ropes += 1
+  }
+
   setting
 }
 

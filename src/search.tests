@@ -68,6 +68,12 @@ test "fewer ropes are found if only a low ratio spares the longest fibers" {
   expect best_for(mill).run.passes() == [pass_of(100, 2, 1)]
 }
 
+test "the gentlest setting has the widest gap, and the fewest ropes that the ratio can follow" {
+  expect gentlest(pass_of(60, 8, 4)) == Setting { gap_mm: 100, ropes: 1 }
+  expect gentlest(pass_of(60, 1.5, 4)) == Setting { gap_mm: 100, ropes: 3 }
+  expect gentlest(pass_of(60, 1, 4)) == Setting { gap_mm: 100, ropes: 4 }
+}
+
 test "nothing is recommended if every setting breaks too much" {
   var mill = small_mill()
   mill.lots[0].lengths_mm = [200]
