@@ -139,6 +139,16 @@ fn score(mill: Mill, sample: Sample, plan: Plan) -> Score? {
 fn Search.consider(edit self, plans: [Plan]) -> Bool {
   claim identical(@mill, old @mill) and identical(@samples, old @samples)
 
+  // A setting is only given up for one that is clearly more even, and more even on both samples.
+  claim if succeeds and old @best is some(was) {
+    @best is some(now)
+      and if result {
+        cv_of(now.run) < cv_of(was.run) * 0.995 and cv_of(now.check) < cv_of(was.check)
+      } else {
+        identical(now, was)
+      }
+  }
+
   var fresh = List<Plan>()
   for plan in plans {
     if @seen.add(plan) { fresh.push(plan) }
@@ -155,7 +165,7 @@ fn Search.consider(edit self, plans: [Plan]) -> Bool {
   for scored in scores.sorted_by(scored => scored.cv_percent) {
     if scored.cv_percent >= to_beat or scored.breaks_percent > @mill.max_breaks_percent { continue }
     approved = advice.approve(@mill, @samples, scored.plan) else continue
-    if cv_of(approved.check) < check_to_beat {
+    if cv_of(approved.run) < to_beat and cv_of(approved.check) < check_to_beat {
       @best = approved
       return true
     }

@@ -1,4 +1,5 @@
 import ./helpers { pass_of, small_mill }
+import ./mill { CardedRope, Percent }
 
 fn search_in(mill: Mill) -> Search { search(mill, Sample(mill, 0), Sample(mill, 1)) }
 
@@ -79,5 +80,103 @@ test "nothing is recommended if every setting breaks too much" {
   mill.lots[0].lengths_mm = [200]
   result = search_in(mill)
   expect result.best is none
-  expect result.least_breaks() is some(least) and least > 5
+  gentle = line.run(Sample(mill), [pass_of(100, 2, 1), pass_of(100, 2, 1)]).breaks_percent()
+  expect result.least_breaks() is some(least) and 5 < least <= gentle
+}
+
+type Verdict = no_gain | slight_gain | only_on_first | clear_gain
+
+// `now` and `new` are a setting's CV on each sample.
+fn verdict_on(now: [F64], new: [F64]) -> Verdict {
+  if new[0] >= now[0] { return :no_gain }
+  if (now[0] - new[0]) * 200.0 <= now[0] { return :slight_gain }
+  if new[1] >= now[1] { :only_on_first } else { :clear_gain }
+}
+
+test "a setting is given up just when another is clearly better, and better on both samples" {
+  var mill = small_mill()
+  mill.max_breaks_percent = 100
+  mill.passes = [pass_of(90, 4, 1)]
+  samples = [Sample(mill, 0), Sample(mill, 1)]
+  cvs = Map.of([64, 65, 66, 67, 68, 69, 70, 71, 72, 73], gap_mm => {
+    (gap_mm, samples.map(sample => cv_of(line.run(sample, [pass_of(gap_mm, 4, 1)]))))
+  })
+
+  var verdicts = Set<Verdict>()
+  for now_mm, now in cvs {
+    var settled = Search { mill, samples }
+    expect settled.consider([[Setting { gap_mm: now_mm, ropes: 1 }]])
+    for new_mm, new in cvs {
+      var state = copy settled
+      is_better = verdict_on(now, new) == :clear_gain
+      expect state.consider([[Setting { gap_mm: new_mm, ropes: 1 }]]) == is_better
+      expect state.best?.run.passes() == [pass_of(if is_better { new_mm } else { now_mm }, 4, 1)]
+      verdicts.add(verdict_on(now, new))
+    }
+  }
+
+  expect verdicts == Set.of(Verdict.all)
+}
+
+test "the search stops only when no nearby gap or other rope count is clearly better" {
+  mill = small_mill()
+  best = best_for(mill)
+  found = plan_of(best.run.passes())
+  var plans = List<Plan>()
+  for index, setting in found {
+    for change in [-4, -2, -1, 1, 2, 4] {
+      plans.push(found)
+      plans[plans.size - 1][index].gap_mm = setting.gap_mm + change
+    }
+
+    for ropes in 1..=4 {
+      plans.push(found)
+      plans[plans.size - 1][index].ropes = ropes
+    }
+  }
+
+  samples = [Sample(mill, 0), Sample(mill, 1)]
+  others = plans.filter_map(plan => advice.approve(mill, samples, plan))
+  expect others.size > 5
+  for other in others {
+    expect verdict_on([cv_of(best.run), cv_of(best.check)], [cv_of(other.run), cv_of(other.check)])
+      != :clear_gain
+  }
+}
+
+test "the search starts from both ends of every machine's range, and moves each gap on its own" {
+  var passes: List<Pass> = [pass_of(60, 4, 2), pass_of(90, 4, 2)]
+  passes[1].machine.min_gap_mm = 70
+  passes[1].machine.max_gap_mm = 180
+  expect starts(passes).map(plan => (plan[0].gap_mm, plan[1].gap_mm)).first_items(8)
+    == [(40, 70), (60, 70), (80, 80), (100, 100), (100, 120), (100, 140), (100, 160), (100, 180)]
+
+  for (move, gaps) in [(Move.gap(0), (64, 90)), (:gap(1), (60, 70)), (:all_gaps, (59, 89))] {
+    expect neighbors(passes, move).any(plan => (plan[0].gap_mm, plan[1].gap_mm) == gaps)
+  }
+}
+
+type AnyGap = Int where 40 <= it <= 100
+type AnyRopes = Int where 1 <= it <= 4
+
+test "what is recommended keeps to the limit, and is no worse than a present setting that does" (
+  seed: Int,
+  limit: Percent,
+  gap_mm: AnyGap,
+  ropes: AnyRopes,
+) {
+  set_time_limit(120s)
+  var mill = small_mill()
+  mill.seed = seed
+  mill.max_breaks_percent = limit
+  mill.rope = CardedRope { grams_per_m: 0.02, sample_m: 2 }
+  mill.passes = [pass_of(gap_mm, 4, ropes)]
+  best = best_for(mill)
+  samples = [Sample(mill, 0), Sample(mill, 1)]
+  present = samples.map(sample => line.run(sample, mill.passes))
+  for number, sample in samples {
+    new = line.run(sample, best.run.passes())
+    expect new.ledger.breaks * 100_00 <= limit.units * (new.ledger.entered - new.ledger.inside)
+    if present.all(run => run.is_within(limit)) { expect cv_of(new) <= cv_of(present[number]) }
+  }
 }
