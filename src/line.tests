@@ -48,6 +48,23 @@ test "the second sample shares no fibers with the first, or with a nearby seed's
   }
 }
 
+test "each rope has to be four times as long as the gap, and as its longest fiber" {
+  var mill = small_mill()
+  mill.rope.sample_m = 1
+  mill.lots[0].lengths_mm = [50]
+  var pass = pass_of(100, 1, 2)
+  pass.machine.max_gap_mm = 126
+  pass.gap_mm = 125
+  expect run(Sample(mill), [pass]) succeeds
+  pass.gap_mm = 126
+  expect run(Sample(mill), [pass]) fails Stop.too_short(1, 1000 * mm, 1008 * mm)
+
+  mill.lots[0].lengths_mm = [50, 125]
+  expect run(Sample(mill), [pass_of(40, 1, 2)]) succeeds
+  mill.lots[0].lengths_mm = [50, 125.01]
+  expect run(Sample(mill), [pass_of(40, 1, 2)]) fails Stop.too_short(1, 1000 * mm, 1_000_080)
+}
+
 test "a sample that can't be followed to the end says why" {
   var mill = small_mill()
   expect run(Sample(mill), [pass_of(90, 1, 4), pass_of(90, 4, 4)]) fails Stop.too_short(

@@ -21,8 +21,9 @@ test "the printed account adds up in every row" with scenarios {
   var entered = small_mill()
   entered.passes[1].gap_mm = 45
   with_mill(entered, () => {
-    output = run_command("simulate mill.json").stdout
-    expect output.contains("which is OVER the limit of 5%")
+    result = run_command("simulate mill.json")
+    output = result.stdout
+    expect result.exit_code == 0 and output.contains("which is OVER the limit of 5%")
     for row in output.lines().last_items(3) {
       counts = row.replace(",", "").words().list().last_items(6).filter_map(word => word.to_int())
       expect counts[0] > 1000 and counts[0] + counts[1] == counts[2..].sum()
@@ -65,6 +66,31 @@ test "a file that can't be used is explained" with scenarios {
   })
 }
 
+test "a sample that is too large, or that makes no yarn, is refused by every command"
+    with scenarios {
+  command = each("simulate -", "profile -", "recommend -")
+  with_mill(small_mill(), () => {
+    var entered = small_mill()
+    entered.rope = mill.CardedRope { grams_per_m: 1000, sample_m: 10_000 }
+    expect run_command(command, input: json.encode(entered))
+      == refused("the sample has over 10,000,000 fibers, so lower sample_m")
+
+    entered.rope = mill.CardedRope { grams_per_m: 0.01, sample_m: 501 }
+    entered.passes = [helpers.pass_of(90, 8, 1)]
+    entered.passes[0].machine.max_ratio = 200
+    entered.passes[0].ratio = 200
+    expect run_command(command, input: json.encode(entered))
+      == refused("pass 1 would deliver over 100000.0 m, so lower sample_m")
+
+    // Neither lot's share is enough for half a fiber, so the sample has none.
+    entered.rope.sample_m = 1
+    entered.lots =
+      List.filled(2, mill.Lot { name: "a", share_percent: 50, microns: 150, lengths_mm: [600] })
+    expect run_command(command, input: json.encode(entered))
+      == refused("pass 1 delivers nothing: the fibers are too short or too few")
+  })
+}
+
 test "the close-up can be put anywhere on the yarn" with scenarios {
   with_mill(small_mill(), () => {
     expect run_command("simulate mill.json").stdout.contains(", the worst place\n")
@@ -72,6 +98,12 @@ test "the close-up can be put anywhere on the yarn" with scenarios {
     expect moved.contains("Close-up around 5.50 m\n") and moved.contains(" 4.45 m ")
     expect run_command("simulate mill.json --at 15")
       == refused("--at is beyond the yarn, which ends at 13.77 m")
+
+    expect run_command("simulate mill.json --at 0").stdout.contains("Close-up around 0.00 m\n")
+    expect run_command("simulate mill.json --at 13.77").stdout.contains(" 11.67 m ")
+    expect run_command("simulate mill.json --at 13.78").exit_code == 2
+    expect run_command("simulate mill.json --at -1")
+      == refused("--at must be at least 0 (see --help)")
   })
 }
 

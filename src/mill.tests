@@ -34,3 +34,56 @@ test "a mistake in the blend is refused" {
   expect refusal(`"stretch_percent"`, `"strech_percent"`)
     == `"lots[1]": line 23: strech_percent isn't allowed here. Did you mean stretch_percent?`
 }
+
+// A machine that takes any setting, so that only a number's own range can refuse it.
+const roomy_mill: Str = """
+    \{"max_breaks_percent":2, "rope":\{"grams_per_m":2, "unevenness_percent":2, "sample_m":2},
+    "lots":[\{"name":"a", "share_percent":100, "microns":25, "stretch_percent":2, "lengths_mm":[2]}],
+    "passes":[\{"gap_mm":90, "ratio":1, "ropes":1, "machine":\{"name":"b", "capacity":64,
+    "min_gap_mm":20, "max_gap_mm":1000, "max_ratio":200, "hold_mm":2}}]}
+    """
+
+// Whether the file is accepted with this value in place of the one that `name` has.
+fn accepts(name: Str, value: Str) -> Bool {
+  (before, some(rest)) = roomy_mill.cut_text("\"{name}\":") else panic("there is no {name}")
+  end = rest.find_in(ascii_set(",}")) else panic("a value ends")
+  _ = parse("{before}\"{name}\":{value}{rest[end..]}") catch _ { return false }
+  true
+}
+
+test "each number is accepted at both ends of the range in README.md, and not beyond" {
+  (name, under, lowest, highest, over) = each(
+    ("max_breaks_percent", "-0.01", "0", "100", "100.01"),
+    ("grams_per_m", "0", "0.01", "1000", "1000.01"),
+    ("unevenness_percent", "-0.01", "0", "40", "40.01"),
+    ("sample_m", "0", "1", "10000", "10001"),
+    ("microns", "4.99", "5", "150", "150.01"),
+    ("lengths_mm", "[0.99]", "[1]", "[600]", "[600.01]"),
+    ("stretch_percent", "-0.01", "0", "100", "100.01"),
+    ("gap_mm", "19", "20", "1000", "1001"),
+    ("ratio", "0.99", "1", "200", "200.01"),
+    ("ropes", "0", "1", "64", "65"),
+    ("capacity", "0", "1", "64", "65"),
+    ("min_gap_mm", "19", "20", "90", "91"),
+    ("max_gap_mm", "89", "90", "1000", "1001"),
+    ("max_ratio", "0.99", "1", "200", "200.01"),
+    ("hold_mm", "0", "1", "10000", "10001"),
+  )
+  expect accepts(name, lowest) and accepts(name, highest)
+  expect not accepts(name, under) and not accepts(name, over)
+}
+
+test "a limit isn't rounded as it's read, and nothing that is needed may be empty" {
+  expect accepts("max_breaks_percent", "1.99") and not accepts("max_breaks_percent", "1.999")
+  expect accepts("name", `"c"`) and not accepts("name", `" "`)
+  expect not accepts("lengths_mm", "[]") and not accepts("share_percent", "99.99")
+  expect not accepts("capacity", "2.5")
+
+  (before, _) = roomy_mill.cut_text(`"passes"`)
+  expect parse(concat([before, `"passes":[]}`])) fails json.Error { .. }
+}
+
+test "the seed and the rope have the defaults in README.md" {
+  mill = parse(roomy_mill.replace(`, "unevenness_percent":2, "sample_m":2`, ""))
+  expect mill.seed == 1 and mill.rope.unevenness_percent == 5 and mill.rope.sample_m == 20
+}

@@ -19,6 +19,14 @@ expect_text out 'the worst place'
 expect_balance out
 "$PROGRAM" simulate mill.json | diff - out
 
+# Output that can't be written isn't passed off as success.
+if [ -w /dev/full ]; then
+  code=0
+  "$PROGRAM" example > /dev/full 2> err || code=$?
+  [ "$code" = 3 ]
+  expect_text err 'output was lost'
+fi
+
 # Just under ten million fibers, and just over.
 with_sample 223 | "$PROGRAM" simulate - > out
 expect_text out 'Whole line    9,96'
