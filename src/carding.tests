@@ -27,6 +27,21 @@ test "every fiber has a measured length, and starts on the rope" {
   expect carded.fibers.all(fiber => 0 <= fiber.head < 2 * meter)
 }
 
+test "each measured length is as likely as the next" {
+  fine = carded_with(1).fibers.filter(fiber => fiber.millitex == 412)
+  expect (F64(fine.count(fiber => fiber.length == 90 * mm)) / F64(fine.size) - 0.5).abs() < 0.02
+}
+
+test "a fiber stretches from half as far as its own lot's average to half as far again" {
+  var rng = random.new(1), lots = fine_and_coarse()
+  lots[1].stretch_percent = 10
+  fibers = card(CardedRope { grams_per_m: 0.5, sample_m: 2 }, lots, edit rng).fibers
+  for (weight, weakest, strongest) in [(412, 175, 525), (926, 50, 150)] {
+    stretches = fibers.filter(f => f.millitex == weight).map(f => Int(f.stretch_per_mille))
+    expect Set.of(stretches) == Set.of(List.filled_by(strongest - weakest + 1, n => weakest + n))
+  }
+}
+
 test "the seed decides the fibers" {
   expect carded_with(7) == carded_with(7)
   expect carded_with(7) != carded_with(8)
