@@ -30,6 +30,25 @@ test "a rope of known cuts has the figures that were worked out by hand" {
   expect (found.thin_places, found.thick_places) == (3, 4)
 }
 
+test "a place at either end of the yarn is counted" {
+  cuts = [140.0, 100.0, 60.0, 140.0, 150.0, 60.0]
+  expect (count_places(cuts, 100.0, :thick), count_places(cuts, 100.0, :thin)) == (2, 2)
+}
+
+test "the random CV is what adding up every place that a fiber could lie gives" {
+  // The rope is one fiber to the meter, which is tried at every 10 micrometers along one cut.
+  length = each(4, 10, 75) * mm
+  var weight = 0.0, squares = 0.0
+  for head in -length..cut_length by 10 {
+    overlap = F64(min(head + length, cut_length) - max(head, 0))
+    weight += overlap / 100_000.0
+    squares += overlap * overlap / 100_000.0
+  }
+
+  found = random_cv_percent(Rope { length: 1000 * mm, fibers: [one_tex(0, length)] })
+  expect (found / (100.0 * squares.sqrt() / weight) - 1.0).abs() < 1e-4
+}
+
 test "a place that is exactly 30% off is not a fault" {
   expect [69.9, 70.0, 130.0, 130.1].map(tex => fault_at(tex, 100.0)) == [:thin, none, none, :thick]
 }

@@ -45,6 +45,12 @@ fn read_mill(file: cli.FileOrDash, seed: Int?) -> Mill {
 }
 
 fn simulate(entered: Mill, view: View) -> Text {
+  claim before report.simulation(shown, limit, _) {
+    shown.passes() == entered.passes
+      and is_run_of(shown, Sample(entered, 0))
+      and limit == entered.max_breaks_percent
+  }
+
   outcome = line.run(Sample(entered), entered.passes)
   cuts = outcome.yarn().evenness.cuts.size
   close_up_at = view.at.map(meters => meters.units)  // A cut is a hundredth of a meter.

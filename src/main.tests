@@ -115,6 +115,11 @@ test "the profile has the yarn that the report describes" with scenarios {
 
     mean = rows[1..].filter_map(row => row[1].to_float()).sum() / F64(rows.size - 1)
     expect run_command("simulate mill.json").stdout.contains("13.8 m of {mean.to_fixed(1)} tex")
+
+    // Another sample would have much the same mean, but not the same worst place.
+    worst = rows[1..].max_by(row => ((row[1].to_float() else panic("it's a weight")) - mean).abs())
+      else panic("there are rows")
+    expect run_command("simulate mill.json").stdout.contains("around {worst[0]} m, the worst place")
   })
 }
 

@@ -107,7 +107,12 @@ fn neighbors(passes: [Pass], move: Move) -> List<Plan> {
   }
 }
 
-fn cv_of(run: Run) -> F64 { run.yarn().evenness.cv_percent }
+// What the search aims at is the yarn that leaves the last pass.
+fn cv_of(run: Run) -> F64 {
+  claim run.stages.last() is some(last) and identical(result, last.evenness.cv_percent)
+
+  run.yarn().evenness.cv_percent
+}
 
 // How a plan did on the first sample.
 type Score { plan: Plan, cv_percent: F64, breaks_percent: Hundredths }
@@ -204,6 +209,9 @@ pub fn search(mill: Mill, sample: Sample, check_sample: Sample) -> Search {
   claim if succeeds and result.best is some(found) {
     is_run_of(found.run, sample) and is_run_of(found.check, check_sample)
   }
+
+  // It doesn't stop while a change still helps.
+  claim if succeeds { last Search.improve returned false }
 
   var state = Search { mill, samples: [sample, check_sample] }
 

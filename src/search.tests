@@ -1,5 +1,5 @@
 import ./helpers { pass_of, small_mill }
-import ./mill { CardedRope, Percent }
+import ./mill { CardedRope, Machine, Percent }
 
 fn search_in(mill: Mill) -> Search { search(mill, Sample(mill, 0), Sample(mill, 1)) }
 
@@ -116,6 +116,30 @@ test "a setting is given up just when another is clearly better, and better on b
   }
 
   expect verdicts == Set.of(Verdict.all)
+}
+
+test "the present setting is kept, even if another is slightly more even" {
+  var mill = small_mill()
+  mill.max_breaks_percent = 100
+  mill.passes = [pass_of(70, 4, 1)]
+  mill.passes[0].machine.capacity = 1
+  samples = [Sample(mill, 0), Sample(mill, 1)]
+
+  // The machine is given just two gaps, and is set to the slightly worse one.
+  var kept = 0
+  for narrow in 64..76 {
+    cvs = [narrow, narrow + 1].map(gap_mm => {
+      samples.map(sample => cv_of(line.run(sample, [pass_of(gap_mm, 4, 1)])))
+    })
+
+    if verdict_on(cvs[1], cvs[0]) != :slight_gain { continue }
+    machine = Machine { ..mill.passes[0].machine, min_gap_mm: narrow, max_gap_mm: narrow + 1 }
+    mill.passes = [Pass { gap_mm: narrow + 1, ratio: 4, ropes: 1, machine }]
+    expect best_for(mill).run.passes() == mill.passes
+    kept += 1
+  }
+
+  expect kept > 0
 }
 
 test "the search stops only when no nearby gap or other rope count is clearly better" {
