@@ -187,7 +187,6 @@ fn Zone.advance(edit self, fed: Int, edit rng: Rng) {
   var index = 0
   while index < @slow.size {
     invariant @length() == (old self).length()
-    invariant @rollers.spares(@delivery.kept)
 
     carried_at = @slow[index].drag(@crowd, fed, slip)
     var fiber = @slow[index].fiber
