@@ -57,7 +57,8 @@ have two decimal places, except for those marked whole.
 | | `hold_mm` | how far fast fibers slide past a floating one before it goes along | whole, 1–10,000 | 40 |
 
 To fit in memory, a sample may have up to 10 million fibers (1 GB to simulate, and about that for each
-core to recommend), and a pass may deliver up to 100 km.
+core to recommend), and a pass may deliver up to 100 km. The pieces of broken fibers come on top of
+that: 10 million fibers of 600 mm, shredded in a 20 mm gap, took 6 GB.
 
 ## The model
 A fiber moves slowly until its head reaches the fast pair. One that is shorter than the gap floats
@@ -72,17 +73,36 @@ until the CV matches a yarn that you have measured. Pins and aprons call for a h
 
 ## What's proved, and what's only tested
 Proved for every run that finishes:
-- In each pass and over the whole line, the fibers that entered, plus one for each break, are as many
-  as those delivered, still inside or waste. The fibers delivered are the ones that the next pass gets.
-- The two pieces of a broken fiber add up to its length.
-- A pass combines a whole number of ropes, from one up to its machine's capacity.
-- A setting is only recommended after two runs of it have kept to your breakage limit, and a pass's
-  breakage is never rounded down. Other fibers, or a real mill, may break more.
-- A recommended gap, ratio and rope count are within your machine's limits, and each pass's ropes over
-  its ratio, which sets the weight, stays within half a percent of yours.
+- **The account.** In each pass and over the whole line, the fibers that entered, plus one for each
+  break, are as many as those delivered, still inside or waste. The whole line's breaks, fibers inside
+  and each kind of waste are its passes' added up. Each pass is fed the very rope that the last one
+  delivered. Which heading a pass counts an undelivered fiber under is only tested.
+- **Breaks.** The two pieces of a broken fiber lie end to end where it did, and a pass loses no length
+  and makes none. No fiber that the rollers overstretch is delivered whole, and a pass breaks nothing
+  unless it's fed such a fiber. Where along a fiber it breaks is only tested.
+- **Ropes.** A pass combines a whole number of ropes, from one up to its machine's capacity. Each fiber
+  keeps its place in one of them, and is otherwise unchanged.
+- **The limit.** A setting is only recommended after it has kept to your breakage limit on the sample
+  that `simulate` follows, and on a second one. A pass's breakage is never rounded down. That the
+  second sample's fibers differ from the first's is only tested. Other fibers, or a real mill, may
+  break more.
+- **Your machines.** A recommended gap, ratio and rope count are within your machine's limits, and each
+  pass's ropes over its ratio, which sets the weight, stays within half a percent of yours. The
+  weight of the yarn itself is only tested.
+- **The search.** When it compares a setting with its best so far, it switches only if the yarn's CV is
+  lower by over a two-hundredth, and is lower on the second sample too. That it finds a setting at
+  all, and a good one, is only tested. It tries about a hundred, and may miss the very best.
+
+The proofs begin once the file has been read, and stop where a run is handed over to be printed.
+
+Checked by the compiler: no command reads a clock, or uses any chance but the seed's.
 
 Checked at run time: the ranges in the file, and arithmetic and indexes.
 
-Only tested: how fibers move and when they break, which heading a fiber is counted under, the blend,
-the evenness figures, the printed tables and charts, that a seed repeats, and that the search finds a
-good setting. It tries about a hundred, and may miss the very best.
+Also only tested:
+- How fibers move. On small ropes, a pass gives exactly what a slow, plain version of it does. Both
+  follow the same model, so that says nothing about a real mill.
+- Reading the file, the blend, the fibers' strengths and the evenness figures.
+- That each figure is printed under its own heading, the charts, the CSV, the messages and the exit
+  codes.
+- That a seed repeats, even though the search runs on several cores.
