@@ -37,16 +37,22 @@ test "a sample repeats exactly, and the next sample differs" {
   expect run(Sample(mill, 1), mill.passes) != first
 }
 
-test "the second sample shares no fibers with the first, or with a nearby seed's" (seed: i32) {
+// One fiber may be in two samples by chance, but two in a row won't be.
+fn pairs_drawn(seed: Int, number: Int) -> Set<(rope.Fiber, rope.Fiber)> {
   var mill = small_mill()
   mill.rope.sample_m = 1
   mill.seed = seed
-  second = Set.of(Sample(mill, 1).rope.fibers)
-  for other in Int(seed) - 1..=Int(seed) + 1 {
-    mill.seed = other
-    expect not Sample(mill, 0).rope.fibers.any(fiber => second.has(fiber))
-  }
+  fibers = Sample(mill, number).rope.fibers
+  Set.of(List.filled_by(fibers.size - 1, index => (fibers[index], fibers[index + 1])))
 }
+
+test "the second sample repeats no stretch of the first, or of a nearby seed's" (seed: i32) {
+  second = pairs_drawn(seed, 1)
+  for other in Int(seed) - 1..=Int(seed) + 1 { expect not pairs_drawn(other, 0).has_any(second) }
+}
+
+// These two have one fiber in common.
+expect not pairs_drawn(638358187, 0).has_any(pairs_drawn(638358187, 1))
 
 test "each rope has to be four times as long as the gap, and as its longest fiber" {
   var mill = small_mill()
