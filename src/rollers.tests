@@ -37,6 +37,11 @@ test "a fiber breaks only if the pairs stretch it further than it can go" {
   expect draw_a_meter([fiber_mm(300, 400)], pass_with(100, 1)).ledger.breaks == 0
 }
 
+test "a fiber that only reaches the fast pair as the machine stops isn't broken" {
+  expect draw_a_meter([fiber_mm(899, 200)], pass_with(100, 6)).ledger.breaks > 0
+  expect draw_a_meter([fiber_mm(900, 200)], pass_with(100, 6)).ledger.breaks == 0
+}
+
 test "the pieces of a broken fiber lie end to end where it did" {
   expect snap(fiber_mm(300, 120), 45 * mm) == (fiber_mm(300, 45), fiber_mm(345, 75))
 }
