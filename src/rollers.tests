@@ -1,6 +1,6 @@
 import ./carding
 import ./evenness
-import ./mill { CardedRope, GapMm, HoldMm, LengthMm, Lot, Machine }
+import ./mill { CardedRope, GapMm, HoldMm, Hundredths, LengthMm, Lot, Machine }
 
 fn pass_with(gap_mm: GapMm, ratio: Ratio) -> Pass {
   machine = Machine { name: "test", capacity: 8, min_gap_mm: 20, max_gap_mm: 1000, max_ratio: 200 }
@@ -82,11 +82,14 @@ test "a floating fiber can be carried off early, but not before the slow pair le
 }
 
 // How many times less even than random a rope is, after one pass.
-fn clumping(lengths_mm: [LengthMm], gap_mm: GapMm, hold_mm: HoldMm = 40) -> F64 {
-  var rng = random.new(1), pass = pass_with(gap_mm, 8)
+fn clumping(lengths_mm: [LengthMm], gap_mm: GapMm, hold_mm: HoldMm = 40, ratio: Ratio = 8) -> F64 {
+  var rng = random.new(1), pass = pass_with(gap_mm, ratio)
   pass.machine.hold_mm = hold_mm
   lot = Lot { name: "white", share_percent: 100, microns: 25, lengths_mm: copy lengths_mm }
-  carded = CardedRope { grams_per_m: 0.3, unevenness_percent: 0, sample_m: 8 }
+
+  // The rope is heavier for a higher ratio, so that what comes out always weighs the same.
+  grams_per_m = Hundredths.units(30 * ratio.units / 800)
+  carded = CardedRope { grams_per_m, unevenness_percent: 0, sample_m: 8 }
   drawn = draw(carding.card(carded, [lot], edit rng), pass, edit rng)
   found = evenness.measure(drawn.rope) else panic("fibers are delivered")
   found.cv_percent / found.random_cv_percent
@@ -100,6 +103,11 @@ test "short fibers and wide gaps make clumps, and a firm hold prevents them" {
   expect clumping([30, 40, 100], 102) > 1.2
   expect clumping([95, 100], 220) > 1.5
   expect (clumping([95, 100], 220, hold_mm: 10_000) - 1.0).abs() < 0.1
+}
+
+test "the same yarn is less even if it's drawn at a higher ratio" {
+  clumps = [8, 20, 40].map(ratio => clumping([40, 70, 100], 140, ratio: Ratio(ratio)))
+  expect clumps[0] < clumps[1] < clumps[2]
 }
 
 // A plain version of a pass, which follows every fiber at every step and compares it with every
