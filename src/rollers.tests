@@ -81,6 +81,23 @@ test "a floating fiber can be carried off early, but not before the slow pair le
   expect held.head == 1500 * mm
 }
 
+// The yarn is weighed by the centimeter, so a clump mustn't be spread out by that much just because
+// the rollers are followed in steps.
+test "a loosely held fiber stays beside those that carry it off, whatever their speed and timing" (
+  ratio: Ratio,
+  offset: u16,
+) {
+  // The long fibers reach the fast pair when the short one is floating, 40 mm behind their heads.
+  long = Fiber { ..fiber_mm(0, 99), head: 300 * mm + offset }
+  short = Fiber { ..fiber_mm(0, 15), head: long.head + 40 * mm }
+  var pass = pass_with(100, ratio)
+  pass.machine.hold_mm = 1
+  drawn = draw_a_meter(List.filled(50, long) + [short], pass).rope.fibers
+  [first, .., last] = in_order(drawn) else panic("they're all delivered")
+  expect last.length == short.length
+  expect 0 <= last.head - first.head - 40 * mm < evenness.cut_length
+}
+
 // How many times less even than random a rope is, after one pass.
 fn clumping(lengths_mm: [LengthMm], gap_mm: GapMm, hold_mm: HoldMm = 40, ratio: Ratio = 8) -> F64 {
   var rng = random.new(1), pass = pass_with(gap_mm, ratio)
