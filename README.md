@@ -11,25 +11,26 @@ and thin places in the yarn, and recommends roller gaps and how many ropes to co
     tmp/rollers profile mill.json --seed 2     # the weight of each centimeter as CSV, with other fibers
 
 The example has 900,000 fibers. Simulating it takes a second or two, and a recommendation about a
-minute on four cores. The exit code is 1 if no setting keeps to the breakage limit, 2 if the input
-can't be used, and 3 if the output was lost.
+minute on four cores. The time grows with the number of fibers and with the ratios. The exit code is 1
+if no setting keeps to the breakage limit, 2 if the input can't be used, and 3 if the output was lost.
 
-A close-up from the example, in which a clump of short fibers leaves a thin place behind it:
+A close-up from the example, in which a clump of short fibers makes a thick place:
 
-     thick                                    ▲▲▲▲▲▲
-      +60% ┤                                   ▄
-      +50% ┤                                  ▄▀█▄
-      +40% ┤                                  █  █▄
-      +30% ┤··································█···▀█▄·····························
-      +20% ┤                ▄█▀▄           ▄▄█▀     ▀█
-      +10% ┤    ▄   ▄  ▄██ █▀▀ █      ▄▀█  █▀▀       █            ██▄   ▄██▄
-      mean ┤█▀███▄─▄▀▀██▀▀▄█───▀████─█▀─▀██───────────▀█▄─────────█─█▄─▄───▀█─────
-      -10% ┤  ▀▀ █▄▀      ▀       ▀▀█                   █       ▄█   ▀█▀    ▀█   █
-      -20% ┤      ▀                                      ██   █▀▀            ▀▄█▀
-      -30% ┤···············································█·▄▀···················
-      -40% ┤                                                █▀
-      thin                                                 ▼▼▼
-            245.10 m                                                      247.20 m
+     thick              ▲                    ▲▲▲▲▲
+      +80% ┤                                  ▄█
+      +70% ┤                                  █▀
+      +60% ┤                                  █ █
+      +50% ┤                                  ▀ ▀▄
+      +40% ┤                                 █   █
+      +30% ┤········▄···█▄···················█···▀················▄▄▄▄············
+      +20% ┤ ██▄  ▄▄▀▄ █ █                  █▀    █             ▄█▀▀▀█
+      +10% ┤▀  ▀ ▄▀  ▀█▀  ▀▄              ▄▀      ▀▄           █     █ ▄  █▀█
+      mean ┤────▀▀─────────█▄───▄──────▄─▄▀────────▀██▄────────█──────▀▀█▀──▀▀▄▄▄█
+      -10% ┤                 ▄  ▀█   ▄▄█▀▀            █▄▄▄▄  ▄█               ▀▀▀▀
+      -20% ┤                 ▀▄▀  ▀██                    ▀█▄▄▀
+      -30% ┤·······················▀▀·····················▀·······················
+      thin
+            122.62 m                                                      124.72 m
 
 CV is how much the weight varies from one centimeter to the next, so lower is more even. Random CV is
 what the same fibers would give if they lay purely by chance, which rollers can't be expected to beat.
@@ -67,6 +68,9 @@ longer is stretched between the pairs, and breaks if that goes too far. So a wid
 yarn, and a narrow one breaks fibers. Before each pass, the rope is divided into equal ropes that are
 laid side by side. Twist, crimp, hooks, worn rollers and the reversal of a rope between passes are
 left out.
+
+The rollers are followed in steps, in which the fast pair turns at most 5 mm. In trials, steps a fifth
+as long gave a CV that was higher by up to a thirtieth at the default `hold_mm`, and up to a tenth at 10.
 
 **The model hasn't been compared with a real mill.** Before you rely on its figures, adjust `hold_mm`
 until the CV matches a yarn that you have measured. Pins and aprons call for a higher value.

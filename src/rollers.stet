@@ -10,7 +10,11 @@ import ./ledger { Ledger, is_balanced }
 import ./mill { Pass, Ratio }
 import ./rope { Fiber, Rope, length_of, mm }
 
-const step = 2 * mm
+// The most that each pair turns in one step. A fiber that speeds up only drags on its neighbors
+// from the next step, so a longer one spreads clumps out, and makes the yarn look more even than it
+// is.
+const slow_step = 2 * mm
+const fast_step = 5 * mm
 
 // A piece that is shorter than this drops out between the rollers.
 const shortest_kept = 12 * mm
@@ -23,6 +27,11 @@ fn Rollers.new(pass: Pass) -> Rollers {
 
 // How far the fast pair has turned when the slow pair has fed this much.
 fn Rollers.drawn(self, fed: Int) -> Int { fed * @ratio.units / 100 }
+
+// The moment at which the step from `fed` ends, if the machine stops at `stop`.
+fn Rollers.step_end(self, fed: Int, stop: Int) -> Int {
+  min(fed + min(slow_step, fast_step * 100 / @ratio.units), stop)
+}
 
 // It takes one gap of rope to reach the fast pair, and another for the flow to settle.
 fn Rollers.start_up(self) -> Int { 2 * @gap }
@@ -153,19 +162,22 @@ fn Zone.admit(edit self, fiber: Fiber, edit rng: Rng) {
   @entered += 1
 }
 
-// Records in `crowd` where the fast fibers lie at the moment `fed`.
-fn Zone.survey(edit self, fed: Int) {
+// Records in `crowd` where the fast fibers lie at the moment `fed`, or returns false if there are
+// none.
+fn Zone.survey(edit self, fed: Int) -> Bool {
   claim @entered == old @entered and @length() == (old self).length()
 
   // These are the places on the two ropes that are at the fast pair now.
   on_fed = fed - @rollers.gap
   on_drawn = @rollers.drawn(fed)
   @fast.retain(fiber => fiber.head + fiber.length > on_drawn)
+  if @fast.is_empty() { return false }
   @crowd.survey(max(on_fed, 0), @fast, on_fed - on_drawn)
+  true
 }
 
 // Wears down a floating fiber's grip for one step. If it lets go, this returns the moment.
-fn SlowFiber.drag(edit self, crowd: Crowd, fed: Int, slip: F64) -> Int? {
+fn SlowFiber.drag(edit self, crowd: Crowd, fed: Int, step: Int, slip: F64) -> Int? {
   if @fiber.head + @fiber.length > fed { return none }  // The slow pair still holds it.
 
   wear = slip * crowd.fast_share(@fiber)
@@ -177,22 +189,23 @@ fn SlowFiber.drag(edit self, crowd: Crowd, fed: Int, slip: F64) -> Int? {
   fed + ((F64(step) * @grip / wear).floor().to_int() else panic("it's within the step"))
 }
 
-// Turns the rollers by one step, from the moment `fed`.
-fn Zone.advance(edit self, fed: Int, edit rng: Rng) {
+// Turns the rollers by one step, from the moment `fed` to `until`.
+fn Zone.advance(edit self, fed: Int, until: Int, edit rng: Rng) {
   claim @entered == old @entered and @length() == (old self).length()
   claim if (old self).is_unharmed() { @is_unharmed() }
 
-  @survey(fed)
+  has_fast = @survey(fed)
+  step = until - fed
   slip = F64(@rollers.drawn(step) - step)
   var index = 0
   while index < @slow.size {
     invariant @length() == (old self).length()
 
-    carried_at = @slow[index].drag(@crowd, fed, slip)
+    carried_at = if has_fast { @slow[index].drag(@crowd, fed, step, slip) } else { none }
     var fiber = @slow[index].fiber
     gripped_at = fiber.head + @rollers.gap
     moment = min(carried_at else gripped_at, gripped_at)
-    if moment >= fed + step {
+    if moment >= until {
       index += 1
       continue
     }
@@ -250,11 +263,12 @@ pub fn draw(take rope: Rope, pass: Pass, edit rng: Rng) -> Drawn {
   for index, fiber in rope.fibers {
     invariant zone.has_taken(rope.fibers[..index])
 
-    while fed < rope.length and fed + step <= rollers.quiet_until(fiber) {
+    while fed < rope.length and rollers.step_end(fed, rope.length) <= rollers.quiet_until(fiber) {
       invariant zone.has_taken(rope.fibers[..index])
 
-      zone.advance(fed, edit rng)
-      fed += step
+      until = rollers.step_end(fed, rope.length)
+      zone.advance(fed, until, edit rng)
+      fed = until
     }
 
     zone.admit(fiber, edit rng)
@@ -263,8 +277,9 @@ pub fn draw(take rope: Rope, pass: Pass, edit rng: Rng) -> Drawn {
   while fed < rope.length {
     invariant zone.has_taken(rope.fibers)
 
-    zone.advance(fed, edit rng)
-    fed += step
+    until = rollers.step_end(fed, rope.length)
+    zone.advance(fed, until, edit rng)
+    fed = until
   }
 
   ledger = Ledger {

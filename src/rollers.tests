@@ -38,8 +38,9 @@ test "a fiber breaks only if the pairs stretch it further than it can go" {
 }
 
 test "a fiber that only reaches the fast pair as the machine stops isn't broken" {
-  expect draw_a_meter([fiber_mm(899, 200)], pass_with(100, 6)).ledger.breaks > 0
-  expect draw_a_meter([fiber_mm(900, 200)], pass_with(100, 6)).ledger.breaks == 0
+  pass = pass_with(100, each(2, 6, 7, 40))
+  expect draw_a_meter([fiber_mm(899, 200)], pass).ledger.breaks > 0
+  expect draw_a_meter([fiber_mm(900, 200)], pass).ledger.breaks == 0
 }
 
 test "the pieces of a broken fiber lie end to end where it did" {
@@ -151,10 +152,13 @@ fn plain_pass(rope: Rope, pass: Pass, edit rng: Rng) -> (List<Fiber>, Size) {
   var slow = rope.fibers
     .sorted_by(fiber => fiber.head + min(fiber.length, gap))
     .map(fiber => PlainFiber { fiber })
-  for fed in 0..rope.length by 2000 {
+  full_step = min(2000, 500_000 / percent)
+  for fed in 0..rope.length by full_step {
+    step = min(full_step, rope.length - fed)
+
     // Luck has to be drawn in the same order, so a fiber gets its grip just before it matters.
     for edit held in slow {
-      if held.grip is none and held.fiber.head + min(held.fiber.length, gap) < fed + 2000 {
+      if held.grip is none and held.fiber.head + min(held.fiber.length, gap) < fed + step {
         held.grip = F64(-pass.machine.hold_mm * 1000) * (1.0 - rng.float()).ln()
       }
     }
@@ -165,21 +169,21 @@ fn plain_pass(rope: Rope, pass: Pass, edit rng: Rng) -> (List<Fiber>, Size) {
     for index, held in slow {
       var fiber = held.fiber, grip = held.grip, moment = fiber.head + gap
       if fiber.head + fiber.length <= fed and grip is some(left) {
-        wear = F64(20 * (percent - 100)) * shares[index]
+        wear = F64(step * (percent - 100) / 100) * shares[index]
         grip = left - wear
         if wear > left {
-          moment = min(moment, fed + (2000.0 * left / wear).floor().to_int_clamped(0, 2000))
+          moment = min(moment, fed + (F64(step) * left / wear).floor().to_int_clamped(0, step))
         }
       }
 
-      while moment < fed + 2000 and plain_breaks(fiber, gap, percent) {
+      while moment < fed + step and plain_breaks(fiber, gap, percent) {
         at = rng.between(1, gap - 1)
         fast.push(Fiber { ..fiber, head: moment * percent / 100, length: at })
         fiber = Fiber { ..fiber, head: fiber.head + at, length: fiber.length - at }
         moment += at
       }
 
-      if moment < fed + 2000 {
+      if moment < fed + step {
         fast.push(Fiber { ..fiber, head: moment * percent / 100 + fiber.head + gap - moment })
       } else {
         staying.push(PlainFiber { fiber, grip })
