@@ -174,6 +174,20 @@ test "the figures on fresh fibers are from a second sample, and the others from 
   })
 }
 
+test "if the present setting is only over the limit on fresh fibers, that is said" with scenarios {
+  var entered = small_mill()
+  entered.passes = [helpers.pass_of(50, 8, 1)]
+  entered.passes[0].machine.max_gap_mm = each(50, 100)  // With 50, there is nothing to recommend.
+  breaks = [0, 1].map(number => line.run(Sample(entered, number), entered.passes).breaks_percent())
+  expect breaks[0] < breaks[1]
+  entered.max_breaks_percent = breaks[0]
+  with_mill(entered, () => {
+    expect run_command("simulate mill.json").stdout.contains("which is within the limit")
+    result = run_command("recommend mill.json")
+    expect (result.stdout + result.stderr).contains(" {breaks[1]}%")
+  })
+}
+
 test "a setting that can't be bettered is kept" with scenarios {
   var entered = small_mill()
   entered.passes = [helpers.pass_of(100, 8, 1)]
