@@ -188,6 +188,53 @@ test "if the present setting is only over the limit on fresh fibers, that is sai
   })
 }
 
+fn percents_in(text: Str) -> List<mill.Hundredths> {
+  text.words()
+    .filter(word => word.has('%'))
+    .filter_map(word => mill.Hundredths.read(word.cut('%').0))
+}
+
+fn cv_in_row(report_text: Str, title: Str) -> F64 {
+  row = report_text.lines().first_where(row => row.starts_with("{title}  "))
+    else panic("no {title}")
+  row.words().get(2)?.to_float() else panic("a CV is a number")
+}
+
+type NarrowGap = Int where 50 <= it <= 65
+type SpareMm = Int where 0 <= it <= 3
+
+// The limit is what `simulate` shows for the present setting, so the second sample often decides.
+test "the operator is shown a reason for giving up a setting, and a limit that can be kept to" (
+  seed: Int,
+  gap_mm: NarrowGap,
+  spare_mm: SpareMm,
+) with scenarios {
+  set_time_limit(120s)
+  var entered = small_mill()
+  entered.seed = seed
+  entered.rope.sample_m = 1
+  entered.passes = [helpers.pass_of(gap_mm, 4, 1)]
+  entered.passes[0].machine = mill.Machine {
+    ..entered.passes[0].machine,
+    capacity: 1,
+    max_gap_mm: gap_mm + spare_mm,
+  }
+
+  limit = line.run(Sample(entered), entered.passes).breaks_percent()
+  entered.max_breaks_percent = limit
+  with_mill(entered, () => {
+    result = run_command("recommend mill.json")
+    (advice_text, _) = result.stdout.cut_text("With the recommended setting")
+    most = percents_in(advice_text + result.stderr).max() else panic("the limit is given")
+    if result.exit_code == 0 {
+      expect most > limit or cv_in_row(advice_text, "Recommended") <= cv_in_row(advice_text, "Now")
+    } else {
+      raised = json.encode(Mill { ..entered, max_breaks_percent: most })
+      expect most > limit and run_command("recommend -", input: raised).exit_code == 0
+    }
+  })
+}
+
 test "a setting that can't be bettered is kept" with scenarios {
   var entered = small_mill()
   entered.passes = [helpers.pass_of(100, 8, 1)]
