@@ -36,7 +36,7 @@ claim never uses report.recommendation except [recommend]
 
 data BeyondTheYarn { cuts: Int }
 data Untried { stop: line.Stop }
-data NoSetting { limit: mill.Percent, least_breaks: mill.Hundredths }
+data NoSetting { limit: mill.Percent, least_breaks: List<mill.Hundredths> }
 
 fn read_mill(file: cli.FileOrDash, seed: Int?) -> Mill {
   var entered = mill.parse(io.reader_or_stdin(file.path()).read_all())
@@ -59,24 +59,26 @@ fn simulate(entered: Mill, view: View) -> Text {
 }
 
 fn recommend(entered: Mill) -> Text {
-  claim before report.recommendation(_, found, _) {
+  claim before report.recommendation(_, _, found, _) {
     found.run.is_within(entered.max_breaks_percent)
       and found.check.is_within(entered.max_breaks_percent)
       and found.current == entered.passes
       and found.limit == entered.max_breaks_percent
   }
 
-  claim before report.recommendation(_, found, _) {
+  claim before report.recommendation(_, _, found, _) {
     found.run.stages.size == entered.passes.size
       and every index, stage in found.run.stages { can_replace(stage.pass, entered.passes[index]) }
   }
 
   // The present and the recommended setting are compared on the fibers that `simulate` follows, and
-  // the check is of the same setting on a second sample.
-  claim before report.recommendation(present, found, _) {
+  // each is checked on a second sample.
+  claim before report.recommendation(present, present_check, found, _) {
     present.passes() == entered.passes
+      and present_check.passes() == entered.passes
       and found.check.passes() == found.run.passes()
       and is_run_of(present, Sample(entered, 0))
+      and is_run_of(present_check, Sample(entered, 1))
       and is_run_of(found.run, Sample(entered, 0))
       and is_run_of(found.check, Sample(entered, 1))
   }
@@ -86,16 +88,15 @@ fn recommend(entered: Mill) -> Text {
   sample = Sample(entered)
   now = line.run(sample, entered.passes)
   if Terminal.is_terminal(:error) { io.print_error("Trying settings, which may take a minute…") }
-  searched = search.search(entered, sample, Sample(entered, 1)) catch line.Stop(stop) {
+  check_sample = Sample(entered, 1)
+  searched = search.search(entered, sample, check_sample) catch line.Stop(stop) {
     fail Untried { stop }
   }
 
-  found = searched.best else fail NoSetting {
-    limit: entered.max_breaks_percent,
-    least_breaks: searched.least_breaks() else panic("the present setting made yarn"),
-  }
+  found = searched.best
+    else fail NoSetting { limit: entered.max_breaks_percent, least_breaks: searched.least_breaks() }
 
-  report.recommendation(now, found, searched.tried())
+  report.recommendation(now, line.run(check_sample, entered.passes), found, searched.tried())
 }
 
 fn profile(entered: Mill) -> Text {
@@ -131,7 +132,7 @@ fn main() -> u8 {
         "the sample has over {carding.max_fibers.with_commas()} fibers, so lower sample_m"
       line.Stop(stop) => explain(stop)
       Untried(untried) => "a setting couldn't be tried: {explain(untried.stop)}"
-      NoSetting(found) => "no setting kept to the breakage limit of {found.limit}% on both samples. The least breakage was {found.least_breaks}%"
+      NoSetting(found) => "no setting kept to the breakage limit of {found.limit}% on both samples. The gentlest broke {found.least_breaks[0]}% on one and {found.least_breaks[1]}% on the other"
       BeyondTheYarn(yarn) =>
         "--at is beyond the yarn, which ends at {chart.position_m(yarn.cuts)} m"
     }

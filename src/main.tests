@@ -158,10 +158,11 @@ test "the figures on fresh fibers are from a second sample, and the others from 
   breaks = [0, 1].map(number => line.run(Sample(entered, number), entered.passes).breaks_percent())
   expect breaks[0] != breaks[1]
   with_mill(entered, () => {
-    rows = run_command("recommend mill.json").stdout.lines()[6..9]
+    rows = run_command("recommend mill.json").stdout.lines()[6..10]
     expect rows[0].starts_with("Now") and rows[0].ends_with(" {breaks[0]}")
-    expect rows[1].starts_with("Recommended") and rows[1].ends_with(" {breaks[0]}")
-    expect rows[2].starts_with("  on fresh fibers") and rows[2].ends_with(" {breaks[1]}")
+    expect rows[1].starts_with("  on fresh fibers") and rows[1].ends_with(" {breaks[1]}")
+    expect rows[2].starts_with("Recommended") and rows[2].ends_with(" {breaks[0]}")
+    expect rows[3].starts_with("  on fresh fibers") and rows[3].ends_with(" {breaks[1]}")
 
     // With the limit between the two, the setting was only lucky on one of them.
     var strict = copy entered
@@ -169,7 +170,7 @@ test "the figures on fresh fibers are from a second sample, and the others from 
     expect breaks[0] <= strict.max_breaks_percent
     expect run_command("recommend -", input: json.encode(strict)) == CommandResult {
       exit_code: 1,
-      stderr: "rollers: no setting kept to the breakage limit of {strict.max_breaks_percent}% on both samples. The least breakage was {breaks[0]}%\n",
+      stderr: "rollers: no setting kept to the breakage limit of {strict.max_breaks_percent}% on both samples. The gentlest broke {breaks[0]}% on one and {breaks[1]}% on the other\n",
     }
   })
 }

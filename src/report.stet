@@ -135,7 +135,19 @@ fn comparison_row(title: Str, run: Run) -> List<Text> {
   ]
 }
 
-pub fn recommendation(now: Run, found: Advice, tried: Int) -> Text {
+// A setting that is over the limit on either sample is given up, even for a less even one.
+fn breakage_warning(now: Run, now_check: Run, limit: Percent) -> Text {
+  if now.is_within(limit) and now_check.is_within(limit) { return "" }
+  breaks = if now.is_within(limit) {
+    "{now_check.breaks_percent()}% on fresh fibers"
+  } else {
+    "{now.breaks_percent()}%"
+  }
+
+  "\nThe present setting can't be kept: it breaks {breaks}, which is OVER the limit.\n"
+}
+
+pub fn recommendation(now: Run, now_check: Run, found: Advice, tried: Int) -> Text {
   scope =
     "{tried.with_noun("setting", "settings")} tried, with a breakage limit of {short(found.limit)}%"
   heading = if found.run.passes() == found.current {
@@ -147,13 +159,14 @@ pub fn recommendation(now: Run, found: Advice, tried: Int) -> Text {
   comparison = table_of([
     ["", "Tex", "CV %", "Thick/100 m", "Thin/100 m", "Breaks %"],
     comparison_row("Now", now),
+    comparison_row("  on fresh fibers", now_check),
     comparison_row("Recommended", found.run),
     comparison_row("  on fresh fibers", found.check),
   ])
   [
     heading,
     changes_table(found),
-    comparison,
+    comparison + breakage_warning(now, now_check, found.limit),
     "With the recommended setting:\n",
     simulation(found.run, found.limit),
   ].join("\n")

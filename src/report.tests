@@ -29,6 +29,8 @@ fn two_machines() -> Mill {
 
 fn run_of(mill: Mill) -> Run { line.run(Sample(mill), mill.passes) }
 
+fn check_of(mill: Mill) -> Run { line.run(Sample(mill, 1), mill.passes) }
+
 fn places_in_100_m(places: Int, yarn: Evenness) -> Text {
   (F64(places) * 10_000.0 / F64(yarn.cuts.size)).to_fixed(1)
 }
@@ -121,7 +123,7 @@ fn advice_for(mill: Mill) -> Advice {
 test "a recommendation goes from the present setting to the one that was approved" {
   mill = two_machines()
   found = advice_for(mill)
-  text = recommendation(run_of(mill), found, 7)
+  text = recommendation(run_of(mill), check_of(mill), found, 7)
   expect text.starts_with("Recommended setting (7 settings tried, with a breakage limit of 40.5%)")
   expect table_with(text, "Gap mm").map(row => row.join("|")) == [
     "Pass|Gap mm|Ropes|Ratio",
@@ -135,11 +137,12 @@ test "each row of the comparison is from its own run" {
   mill = two_machines()
   now = run_of(mill)
   found = advice_for(mill)
-  rows = table_with(recommendation(now, found, 7), "Thin/100 m")
+  rows = table_with(recommendation(now, check_of(mill), found, 7), "Thin/100 m")
   expect rows[0] == ["Tex", "CV %", "Thick/100 m", "Thin/100 m", "Breaks %"]
-  expect rows[1..].map(row => row[0]) == ["Now", "Recommended", "on fresh fibers"]
+  expect rows[1..].map(row => row[0])
+    == ["Now", "on fresh fibers", "Recommended", "on fresh fibers"]
   expect are_distinct(rows[1..].map(row => row[1..].join("|")))
-  for index, run in [now, found.run, found.check] {
+  for index, run in [now, check_of(mill), found.run, found.check] {
     yarn = run.stages[1].evenness
     figures: List<Text> = [
       yarn.mean_tex.to_fixed(1),
@@ -150,6 +153,25 @@ test "each row of the comparison is from its own run" {
     ]
     expect are_distinct(figures) and rows[index + 1][1..] == figures
   }
+}
+
+test "the present setting is called over the limit just when it is, on either sample" {
+  var mill = two_machines()
+  mill.passes = [pass_of(50, 4.5, 3), pass_of(45, 5, 2)]
+  runs = [run_of(mill), check_of(mill)].sorted_by(run => run.breaks_percent())
+  [low, high] = runs.map(run => run.breaks_percent()) else panic("there are two")
+  (limit, now, now_check, reason) = each(
+    (high, runs[0], runs[1], ""),
+    (high - 0.01, runs[0], runs[1], "it breaks {high}% on fresh fibers, which is OVER the limit."),
+    (high - 0.01, runs[1], runs[0], "it breaks {high}%, which is OVER the limit."),
+    (low - 0.01, runs[0], runs[1], "it breaks {low}%, which is OVER the limit."),
+  )
+  mill.max_breaks_percent = limit
+  text = recommendation(now, now_check, advice_for(mill), 7)
+  expect text.lines()
+      .filter_map(row => row.strip_prefix("The present setting can't be kept: "))
+      .join("")
+    == reason
 }
 
 test "the profile has each centimeter's place, weight and fault" {

@@ -131,9 +131,15 @@ pub type Search {
     is_run_of(found.run, @samples[0]) and is_run_of(found.check, @samples[1])
   }
 
-// How many settings made yarn, and the least breakage of any.
+// How many settings made yarn.
 pub fn Search.tried(self) -> Int { @scores.size }
-pub fn Search.least_breaks(self) -> Hundredths? { @scores.map(score => score.breaks_percent).min() }
+
+// The breakage on each sample of the setting that broke least on the first.
+pub fn Search.least_breaks(self) -> List<Hundredths> {
+  least = @scores.min_by(score => score.breaks_percent) else panic("the present setting made yarn")
+  passes = advice.adjust_all(@mill.passes, least.plan) else panic("it has been run")
+  @samples.map(sample => line.run(sample, passes).breaks_percent())
+}
 
 fn score(mill: Mill, sample: Sample, plan: Plan) -> Score? {
   run = try advice.try_out(sample, try advice.adjust_all(mill.passes, plan))
@@ -201,7 +207,10 @@ pub fn search(mill: Mill, sample: Sample, check_sample: Sample) -> Search {
     found.run.is_within(mill.max_breaks_percent) and found.check.is_within(mill.max_breaks_percent)
   }
 
-  claim if succeeds and result.best is some(found) { found.current == mill.passes }
+  claim if succeeds and result.best is some(found) {
+    found.current == mill.passes and found.limit == mill.max_breaks_percent
+  }
+
   claim if succeeds and result.best is some(found) {
     every index, stage in found.run.stages { advice.can_replace(stage.pass, mill.passes[index]) }
   }

@@ -81,7 +81,7 @@ test "nothing is recommended if every setting breaks too much" {
   result = search_in(mill)
   expect result.best is none
   gentle = line.run(Sample(mill), [pass_of(100, 2, 1), pass_of(100, 2, 1)]).breaks_percent()
-  expect result.least_breaks() is some(least) and 5 < least <= gentle
+  expect 5 < result.least_breaks()[0] <= gentle
 }
 
 type Verdict = no_gain | slight_gain | only_on_first | clear_gain
