@@ -66,6 +66,16 @@ test "a file that can't be used is explained" with scenarios {
   })
 }
 
+test "a sample that is only just too short isn't said to be as long as is needed" with scenarios {
+  var entered = small_mill()
+  entered.rope.sample_m = 1
+  entered.passes[0] = helpers.pass_of(84, 4, 3)
+  with_mill(entered, () => {
+    expect run_command("simulate mill.json")
+      == refused("pass 1 gets 1.0 m of rope and needs 1.1 m, so raise sample_m")
+  })
+}
+
 test "a sample that is too large, or that makes no yarn, is refused by every command"
     with scenarios {
   command = each("simulate -", "profile -", "recommend -")
