@@ -76,6 +76,14 @@ test "a sample that is only just too short isn't said to be as long as is needed
   })
 }
 
+test "a shortage of rope is never made to look smaller than it is" (length: u32, short_by: u16) {
+  needed = Int(length) + short_by + 1
+  figures =
+    explain(:too_short(1, length, needed)).words().filter_map(word => mill.Hundredths.read(word))
+  [_, gets, needs] = figures.map(meters => meters.units * 10_000) else panic("there are three")
+  expect Int(length) - 100_000 < gets <= length and needed <= needs < needed + 100_000
+}
+
 test "a sample that is too large, or that makes no yarn, is refused by every command"
     with scenarios {
   command = each("simulate -", "profile -", "recommend -")
