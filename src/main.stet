@@ -8,6 +8,7 @@ import ./chart
 import ./line { Sample }
 import ./mill { Mill }
 import ./report
+import ./rope { meter }
 import ./search
 
 // Follows alpaca fibers through a mill's rollers.
@@ -115,7 +116,12 @@ fn run(options: Options) -> List<u8> uses files.read, Stdin, Stderr, Terminal {
 
 fn explain(stop: line.Stop) -> Text {
   match stop {
-    :too_short(pass, length, needed) => "pass {pass} gets {report.meters(length)} of rope and needs {report.meters(needed)}, so raise sample_m"
+    :too_short(pass, length, needed) => {
+      // They're rounded apart, so that they never look the same.
+      gets = report.meters(length - length % (meter / 10))
+      needs = report.meters(needed.round_up(meter / 10))
+      "pass {pass} gets {gets} of rope and needs {needs}, so raise sample_m"
+    }
     :too_long(pass) =>
       "pass {pass} would deliver over {report.meters(line.max_length)}, so lower sample_m"
     :nothing_left(pass) => "pass {pass} delivers nothing: the fibers are too short or too few"

@@ -57,7 +57,7 @@ test "a file that can't be used is explained" with scenarios {
   entered.passes[0].ropes = 4
   with_mill(entered, () => {
     expect run_command("simulate mill.json")
-      == refused("pass 1 gets 1.0 m of rope and needs 1.4 m, so raise sample_m")
+      == refused("pass 1 gets 1.0 m of rope and needs 1.5 m, so raise sample_m")
     expect run_command("simulate other.json") == refused(`"other.json": no such file or folder`)
     expect run_command("simulate -", input: "\{\n\"seed\": 1,\n}")
       == refused("must be JSON, but has a syntax error at line 3, column 1")
