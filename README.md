@@ -45,7 +45,7 @@ have two decimal places, except for those marked whole.
 | top | `seed` | decides which fibers are drawn | whole | 1 |
 | | `max_breaks_percent` | the breakage limit: breaks per 100 fibers, added up over the passes | 0–100 | |
 | `rope` | `grams_per_m` | the weight of one carded rope | 0.01–1,000 | |
-| | `unevenness_percent` | how much it swells and narrows, as a CV | 0–40 | 5 |
+| | `unevenness_percent` | how much it swells and narrows, as a CV. Long fibers smooth out some of it | 0–40 | 5 |
 | | `sample_m` | how much to follow. More is slower and steadier | whole, 1–10,000 | 20 |
 | `lots` | `name`, `share_percent` | a fleece and its share by weight. Shares add up to 100 | 0–100 | |
 | | `microns` | its fibers' width | 5–150 | |
@@ -59,7 +59,9 @@ have two decimal places, except for those marked whole.
 
 To fit in memory, a sample may have up to 10 million fibers (1 GB to simulate, and about that for each
 core to recommend), and a pass may deliver up to 100 km. The pieces of broken fibers come on top of
-that: 10 million fibers of 600 mm, shredded in a 20 mm gap, took 6 GB.
+that: 10 million fibers of 600 mm, shredded in a 20 mm gap, took 6 GB. A recommendation tries each
+machine's narrowest gap, so it can meet that too. The example's fibers take a few minutes to simulate
+with the highest ratio, gap and hold together.
 
 ## The model
 A fiber moves slowly until its head reaches the fast pair. One that is shorter than the gap floats
@@ -87,15 +89,16 @@ Proved for every run that finishes:
 - **Ropes.** A pass combines a whole number of ropes, from one up to its machine's capacity. Each fiber
   keeps its place in one of them, and is otherwise unchanged.
 - **The limit.** A setting is only recommended after it has kept to your breakage limit on the sample
-  that `simulate` follows, and on a second one. A pass's breakage is never rounded down. That the
-  second sample's fibers differ from the first's is only tested. Other fibers, or a real mill, may
-  break more.
+  that `simulate` follows, and on a second one. A pass's breakage is never rounded down. It leaves out
+  the fibers that are still inside, and counting those is only tested. So is that the second sample's
+  fibers differ from the first's. Other fibers, or a real mill, may break more.
 - **Your machines.** A recommended gap, ratio and rope count are within your machine's limits, and each
   pass's ropes over its ratio, which sets the weight, stays within half a percent of yours. The
   weight of the yarn itself is only tested.
 - **The search.** When it compares a setting with its best so far, it switches only if the yarn's CV is
-  lower by over a two-hundredth, and is lower on the second sample too. That it finds a setting at
-  all, and a good one, is only tested. It tries about a hundred, and may miss the very best.
+  lower by over a two-hundredth, and is lower on the second sample too. It's only tested that it
+  starts from your own setting, if that keeps to the limit on both samples, and that it finds a good
+  one, or any at all. It tries a hundred or two, and may miss the very best.
 
 The proofs begin once the file has been read, and stop where a run is handed over to be printed.
 
