@@ -1,22 +1,8 @@
 # Notes
 
 ## Open questions
-- **May a recommendation change a speed ratio?** SPEC.md recommends only gaps and ropes. But more
-  ropes at the same ratio just make a heavier yarn, which always looks more even. So when a pass gets
-  more or fewer ropes, its ratio is scaled with them and the yarn keeps its weight.
-- **What does the breakage limit measure?** SPEC.md doesn't say. Here it is breaks for every 100
-  fibers that go through a pass, added up over the passes.
-- **Should a recommendation leave a margin below the limit?** Here it may be right on the limit on both
-  samples, so other fibers can go over. One that kept to 2.53% broke up to 2.68% with other seeds.
-- **Is `unevenness_percent` a CV that the operator measures on the rope?** Here it's how much the
-  fibers' heads crowd together, and long fibers smooth that out. An entry of 20 makes a rope that
-  measures about 19.5 with 100 mm fibers, and 17 with 300 mm. It could be scaled up to match.
-- **Which weight should be kept if the present setting shreds the fleece?** Here it's ropes over ratio,
-  so the fiber that is no longer lost makes the yarn heavier: 200 tex for 160, coming from a 25 mm gap.
-  The comparison shows both. The ratio could be raised to keep the 160.
-- **Are ten million fibers enough?** A rope of 25 g/m, through five passes of 8 ropes and 250 mm, is
-  refused as too short at 22 m and as too many fibers at 23 m. A higher limit takes more memory.
-- **Should extreme input be refused?** Here it's run, however much it costs. README.md has the figures.
+- **Should an order just beyond the machines' reach be taken?** Here it's refused, even if their
+  lightest or heaviest yarn is within 2% of it, since no setting aims at the ordered weight itself.
 
 ## Rules that must always hold
 1. Every fiber that enters is counted as delivered, still inside or waste.
@@ -26,14 +12,25 @@
 5. A recommended setting is one that my machines can be set to, and it keeps my yarn's weight,
    apart from any change in short waste.
 6. The same file and seed always give the same answer.
+7. An order's setting fits my machines, and on both samples keeps to my breakage limit, is within 2%
+   of the ordered weight and is at least 40 fibers across.
+8. The fleece on the card is never too little for the order, at the sample's losses.
+9. Saving never overwrites a file.
 
 ## Other rules that a user would notice
+- A recommendation scales a pass's ratio with its ropes. It keeps ropes over ratio even where short
+  waste changes, so whoever needs an exact weight orders it.
+- The breakage limit has no margin, so fibers other than the two samples' can go over it.
+- `unevenness_percent` is how much the fibers' heads crowd together, and isn't rescaled to the CV that
+  the rope then measures.
+- Input that is within the ranges is run, however much it costs.
 - A piece shorter than 12 mm drops out as short waste.
 - What a pass delivers while its first two gaps of rope are fed is start-up waste. The machine stops
   when the last of the rope has been fed, and whatever hasn't passed the fast pair is still inside.
   Both are a fixed length, so their share shrinks as the sample grows.
 - Each rope that is fed to a pass has to be four times as long as the gap and as its longest fiber.
-  Otherwise the sample is refused, and so is a recommendation that would have to skip such a setting.
+  Otherwise the sample is refused, and so is a recommendation or an order that would have to skip
+  such a setting. An order doesn't need the present setting to run.
 - Fibers vary in strength, from half of their lot's `stretch_percent` to one and a half times it.
 - A pass's breakage leaves out the fibers that are still inside, and is rounded up to 0.01%. A setting
   that is exactly on the limit is within it.
@@ -45,3 +42,15 @@
 - A present setting that is over the limit on either sample is given up, even for a less even one, and
   the recommendation says so. If no setting will do, the gentlest one's breakage on both is given.
 - An unknown name in the mill file is refused. A file named `-` is standard input.
+- An order aims at its weight by arithmetic: the carded rope, times the ropes, over the ratios, less
+  each pass's short waste in the first sample. With no short waste, no ratio can be moved by a hundredth
+  to come nearer.
+- The machines' reach is taken to the nearest 0.01 tex, after short waste. The heaviest yarn has every
+  rope at a ratio of 1. The lightest has one rope at the highest ratios and the widest gaps, so
+  shredding the fleece on purpose doesn't count. A weight between them is out of reach too if no whole
+  numbers of ropes give it.
+- An order's fleece is its kilos, times the first sample's yarn and short waste over its yarn, plus that
+  sample's start-up waste and fiber left inside, all by weight. Each lot is rounded up to 0.1 kg.
+- An order is also refused as too fine if every setting that kept to the limit was too fine.
+- A saved mill has the names and numbers that were entered, laid out afresh, and no defaults are filled
+  in but the seed. It's saved before anything is printed, and stays if the output is then lost.
