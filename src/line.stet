@@ -6,6 +6,7 @@ import ./ledger { Ledger, is_balanced }
 import ./mill { Hundredths, Mill, Pass, Passes, Percent }
 import ./rollers
 import ./rope { Rope, meter, mm }
+import ./weights { Weights }
 
 // Every centimeter of a drawn rope is kept in memory.
 pub const max_length = 100_000 * meter
@@ -33,6 +34,7 @@ pub fn Sample.new(mill: Mill, number: Int = 0) -> Sample {
 pub type Stage {
   pub readonly pass: Pass,
   pub readonly ledger: Ledger,
+  pub readonly weights: Weights,
   pub readonly breaks_percent: Hundredths,
   pub readonly evenness: Evenness,
 }
@@ -67,6 +69,23 @@ pub fn Run.passes(self) -> List<Pass> {
     and every index, stage in @stages { result[index] == stage.pass }
 
   @stages.map(stage => stage.pass)
+}
+
+// The yarn, and what all the passes lost on the way to it.
+pub fn Run.weights(self) -> Weights {
+  Weights {
+    delivered: @yarn().weights.delivered,
+    inside: @stages.sum(stage => stage.weights.inside),
+    short_waste: @stages.sum(stage => stage.weights.short_waste),
+    start_up_waste: @stages.sum(stage => stage.weights.start_up_waste),
+  }
+}
+
+// What short waste leaves of the yarn's weight to the meter. It's 1 if there is none.
+pub fn Run.kept_share(self) -> F64 {
+  var share = 1.0
+  for stage in @stages { share *= stage.weights.kept_share() }
+  share
 }
 
 pub fn Run.breaks_percent(self) -> Hundredths {
@@ -125,6 +144,7 @@ fn run_pass(take fed: Rope, pass: Pass, number: Int, edit rng: Rng) -> (Stage, R
   stage = Stage {
     pass,
     ledger: drawn.ledger,
+    weights: drawn.weights,
     breaks_percent: drawn.ledger.breaks_percent() else fail Stop.nothing_left(number),
     evenness: evenness.measure(drawn.rope) else fail Stop.nothing_left(number),
   }

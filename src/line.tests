@@ -13,6 +13,27 @@ test "the line's account balances, and each pass is fed what the last delivered"
     == second.ledger.delivered + total.inside + total.short_waste + total.start_up_waste
 }
 
+test "all of the sample's weight is in the yarn, still inside or waste" {
+  sample = Sample(small_mill())
+  total = run(sample, [pass_of(each(45, 90), 4, 2), pass_of(40, 3, each(1, 3))]).weights()
+  expect total.inside > 0 and total.short_waste > 0 and total.start_up_waste > 0
+  entered = total.delivered + total.inside + total.short_waste + total.start_up_waste
+  expect entered == sample.rope.fibers.sum(fiber => fiber.weight())
+
+  // It's 4 m of a rope that weighs 0.05 g to the meter.
+  expect (F64(entered) / F64(weights.kilogram) / 0.0002 - 1.0).abs() < 0.01
+}
+
+test "the share that is kept goes by weight, however much of the sample the start-up takes" {
+  var mill = small_mill()
+  mill.rope = CardedRope { grams_per_m: 0.1, unevenness_percent: 0, sample_m: 2 }
+  mill.passes[0].ropes = 4
+  mill.lots[1].lengths_mm = [10]
+  expect (run(Sample(mill), mill.passes).kept_share() - 0.7).abs() < 0.015
+  mill.lots[1].lengths_mm = [12]
+  expect run(Sample(mill), mill.passes).kept_share() == 1.0
+}
+
 test "the yarn weighs the rope times the ropes, over the ratios" {
   var mill = small_mill()
   mill.lots[1].lengths_mm = [30]

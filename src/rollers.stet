@@ -9,6 +9,7 @@ import ./crowd { Crowd }
 import ./ledger { Ledger, is_balanced }
 import ./mill { Pass, Ratio }
 import ./rope { Fiber, Rope, length_of, mm }
+import ./weights { Weights }
 
 // The most that each pair turns in one step. A fiber that speeds up only drags on its neighbors
 // from the next step, so a longer one spreads clumps out, and makes the yarn look more even than it
@@ -93,6 +94,7 @@ type Delivery {
   too_short: Size = 0,
   too_early: Size = 0,
   too_late: Size = 0,
+  weights: Weights = Weights {},
   not_kept: ProofOnly<List<Fiber>> = proof_only([]),
 }
   claim every fiber in @kept { 0 <= fiber.head < @end - @start }
@@ -108,12 +110,16 @@ fn Delivery.receive(edit self, fiber: Fiber) {
 
   if fiber.head >= @end {
     @too_late += 1
+    @weights.inside += fiber.weight()
   } else if fiber.length < shortest_kept {
     @too_short += 1
+    @weights.short_waste += fiber.weight()
   } else if fiber.head < @start {
     @too_early += 1
+    @weights.start_up_waste += fiber.weight()
   } else {
     @kept.push(Fiber { ..fiber, head: fiber.head - @start })
+    @weights.delivered += fiber.weight()
     return
   }
 
@@ -233,7 +239,7 @@ fn Zone.advance(edit self, fed: Int, until: Int, edit rng: Rng) {
 }
 
 // `left_out` has the fibers that are still inside or waste.
-pub data Drawn { rope: Rope, ledger: Ledger, left_out: ProofOnly<List<Fiber>> }
+pub data Drawn { rope: Rope, ledger: Ledger, weights: Weights, left_out: ProofOnly<List<Fiber>> }
 
 // Runs a rope through the rollers, and stops them when the last of it has been fed.
 pub fn draw(take rope: Rope, pass: Pass, edit rng: Rng) -> Drawn {
@@ -291,11 +297,15 @@ pub fn draw(take rope: Rope, pass: Pass, edit rng: Rng) -> Drawn {
     start_up_waste: zone.delivery.too_early,
   }
 
+  var weighed = zone.delivery.weights
+  weighed.inside += zone.slow.sum(slow => slow.fiber.weight())
+
   length = zone.delivery.end - zone.delivery.start
   spec left_out = zone.delivery.not_kept + zone.slow.map(slow => slow.fiber)
   Drawn {
     rope: Rope { length, fibers: zone.delivery.kept },
     ledger,
+    weights: weighed,
     left_out: proof_only(left_out),
   }
 }

@@ -202,6 +202,8 @@ fn plain_breaks(fiber: Fiber, gap: Int, percent: Int) -> Bool {
 
 fn in_order(fibers: [Fiber]) -> List<Fiber> { fibers.sorted_by(f => (f.head, f.length)) }
 
+fn weight_of(fibers: [Fiber]) -> Int { fibers.sum(fiber => fiber.length * fiber.millitex) }
+
 type ShortGap = Int where 20 <= it <= 60
 
 test "a pass moves, breaks and counts fibers as the plain version does" (
@@ -224,6 +226,8 @@ test "a pass moves, breaks and counts fibers as the plain version does" (
     fibers.push(Fiber { ..fiber_mm(0, 0), head, length: rng.between(mm, longest) / grain * grain })
   }
 
+  for index, edit fiber in fibers { fiber.millitex += u16(index) }
+
   var same_rng = copy rng
   drawn = draw(Rope { length, fibers }, pass, edit rng)
   (fast, still_slow) = plain_pass(Rope { length, fibers }, pass, edit same_rng)
@@ -242,5 +246,12 @@ test "a pass moves, breaks and counts fibers as the plain version does" (
     inside: still_slow + fast.size - through.size,
     short_waste: through.size - whole.size,
     start_up_waste: whole.size - kept.size,
+  }
+
+  expect drawn.weights == Weights {
+    delivered: weight_of(kept),
+    inside: weight_of(fibers) - weight_of(through),
+    short_waste: weight_of(through) - weight_of(whole),
+    start_up_waste: weight_of(whole) - weight_of(kept),
   }
 }

@@ -1,6 +1,7 @@
 // A rope is its fibers. Lengths and positions are whole micrometers, and positions count from the
 // end of the rope that goes into the rollers first.
 import ./mill { RopeCount }
+import ./weights { Picograms }
 
 pub const mm = 1000
 pub const meter = 1000 * mm
@@ -11,6 +12,8 @@ pub data Fiber {
   millitex: u16,           // its weight, in micrograms to the meter
   stretch_per_mille: u16,  // how far it stretches before it breaks
 }
+
+pub fn Fiber.weight(self) -> Picograms { @length * @millitex }
 
 pub spec fn length_of(fibers: [Fiber]) -> Int { fibers.sum(fiber => fiber.length) }
 
