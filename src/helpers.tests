@@ -1,4 +1,6 @@
-import ./mill { CardedRope, GapMm, Lot, Machine, Mill, Pass, Ratio, RopeCount }
+import ./mill {
+  CardedRope, GapMm, GramsPerM, Hundredths, Lot, Machine, Mill, Pass, Ratio, RopeCount,
+}
 
 pub fn pass_of(gap_mm: GapMm, ratio: Ratio, ropes: RopeCount) -> Pass {
   machine = Machine { name: "frame", capacity: 4, min_gap_mm: 40, max_gap_mm: 100, max_ratio: 8 }
@@ -16,4 +18,21 @@ pub fn small_mill() -> Mill {
     ],
     passes: [pass_of(90, 4, 2), pass_of(90, 4, 2)],
   }
+}
+
+// Whether no ratio can move by a hundredth to bring the yarn nearer to `tex`, in whole numbers.
+pub fn is_exactly_nearest(grams_per_m: GramsPerM, passes: [Pass], tex: Hundredths) -> Bool {
+  var fed = i128(grams_per_m.units) * 1000, drawn = i128(1)
+  for pass in passes {
+    fed *= 100 * pass.ropes
+    drawn *= pass.ratio.units
+  }
+
+  passes.all(pass => [-1, 1].all(step => {
+    now = pass.ratio.units
+    moved = now + step
+    not (100 <= moved <= pass.machine.max_ratio.units)
+      or (fed - drawn / now * moved * tex.units).abs() * now
+        >= (fed - drawn * tex.units).abs() * moved
+  }))
 }
