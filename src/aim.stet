@@ -69,7 +69,7 @@ pub fn share_out(fed_tex: F64, passes: Passes, wanted: [F64], target: Tex) -> Pa
     }
   }
 
-  var aimed = scaled(passes, wanted, high)
+  var aimed: Passes = scaled(passes, wanted, high)
   while nudge(fed_tex, aimed, target) is some(nearer) { aimed = nearer }
   aimed
 }

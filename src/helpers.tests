@@ -1,3 +1,4 @@
+import ./line { Sample }
 import ./mill {
   CardedRope, GapMm, GramsPerM, Hundredths, Lot, Machine, Mill, Pass, Ratio, RopeCount,
 }
@@ -19,6 +20,31 @@ pub fn small_mill() -> Mill {
     passes: [pass_of(90, 4, 2), pass_of(90, 4, 2)],
   }
 }
+
+// A machine that has one gap and takes one rope, so that only its ratio can be chosen.
+pub fn fixed_pass(gap_mm: GapMm, max_ratio: Ratio) -> Pass {
+  machine = Machine {
+    name: "frame",
+    capacity: 1,
+    min_gap_mm: gap_mm,
+    max_gap_mm: gap_mm,
+    max_ratio,
+  }
+
+  Pass { gap_mm, ratio: 1, ropes: 1, machine }
+}
+
+// One pass, and an even rope of 100 tex with no short fibers. A yarn of 25.72 tex is 40 across.
+pub fn plain_mill() -> Mill {
+  Mill {
+    max_breaks_percent: 2,
+    rope: CardedRope { grams_per_m: 0.1, unevenness_percent: 0, sample_m: 4 },
+    lots: [Lot { name: "white", share_percent: 100, microns: 25, lengths_mm: [70, 80, 90] }],
+    passes: [pass_of(100, 4, 1)],
+  }
+}
+
+pub fn samples_of(mill: Mill) -> [Sample; 2] { [Sample(mill, 0), Sample(mill, 1)] }
 
 // Whether no ratio can move by a hundredth to bring the yarn nearer to `tex`, in whole numbers.
 pub fn is_exactly_nearest(grams_per_m: GramsPerM, passes: [Pass], tex: Hundredths) -> Bool {
