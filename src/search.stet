@@ -15,7 +15,7 @@ const start_gap_count = 8
 const gap_changes_mm = [-32, -16, -8, -4, -2, -1, 1, 2, 4, 8, 16, 32]
 
 // A setting for each pass.
-type Plan = List<Setting>
+pub type Plan = List<Setting>
 
 fn plan_of(passes: [Pass]) -> Plan {
   passes.map(pass => Setting { gap_mm: pass.gap_mm, ropes: pass.ropes })
@@ -43,22 +43,23 @@ fn gentlest(pass: Pass) -> Setting {
 
 // A fiber breaks in the narrowest gap that it meets, so the best gaps tend to be alike. Starting
 // with them alike also keeps one pass from using up the whole limit.
-fn starts(passes: [Pass]) -> List<Plan> {
+pub fn with_like_gaps(passes: [Pass]) -> List<Plan> {
   low = passes.map(pass => Int(pass.machine.min_gap_mm)).min() else panic("there is a pass")
   high = passes.map(pass => Int(pass.machine.max_gap_mm)).max() else panic("there is a pass")
-  var plans = List.filled_by(start_gap_count, rung => {
+  List.filled_by(start_gap_count, rung => {
     gap_mm = low + (high - low) * rung / (start_gap_count - 1)
     passes.map(pass => Setting { gap_mm: nearest_gap(pass, gap_mm), ropes: pass.ropes })
   })
+}
 
-  plans.push(passes.map(pass => gentlest(pass)))
-  plans
+fn starts(passes: [Pass]) -> List<Plan> {
+  with_like_gaps(passes) + [passes.map(pass => gentlest(pass))]
 }
 
 // A kind of change, to one pass by its index or to all of them.
 type Move = all_gaps | gap(Int) | ropes(Int)
 
-fn with_gaps_moved(passes: [Pass], from: Int, to: Int) -> List<Plan> {
+pub fn with_gaps_moved(passes: [Pass], from: Int, to: Int) -> List<Plan> {
   gap_changes_mm.map(change => {
     var plan = plan_of(passes)
     for index in from..to {
@@ -71,9 +72,8 @@ fn with_gaps_moved(passes: [Pass], from: Int, to: Int) -> List<Plan> {
 
 // A higher ratio breaks more at the same gap. So at the limit, more ropes are of no use without a
 // wider gap, and fewer allow a narrower one. This estimates the gap at which the same fibers break.
-fn matching_gap(pass: Pass, ropes: Int) -> Int {
+pub fn matching_gap(pass: Pass, new_ratio: F64) -> Int {
   ratio = F64(pass.ratio)
-  new_ratio = ratio * F64(ropes) / F64(pass.ropes)
   if new_ratio <= 1.0 { return pass.machine.min_gap_mm }
   if ratio == 1.0 { return pass.machine.max_gap_mm }
 
@@ -89,7 +89,8 @@ fn with_other_ropes(passes: [Pass], index: Int) -> List<Plan> {
   var plans = List<Plan>()
   for ropes in 1..=pass.machine.capacity {
     if ropes == pass.ropes { continue }
-    for gap_mm in [Int(pass.gap_mm), matching_gap(pass, ropes)] {
+    new_ratio = F64(pass.ratio) * F64(ropes) / F64(pass.ropes)
+    for gap_mm in [Int(pass.gap_mm), matching_gap(pass, new_ratio)] {
       var plan = plan_of(passes)
       plan[index] = Setting { gap_mm, ropes }
       plans.push(plan)

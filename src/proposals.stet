@@ -1,0 +1,110 @@
+// The settings that are worth trying for an order. Each comes to the ordered weight by arithmetic.
+import ./advice
+import ./aim { Tex }
+import ./mill { Mill, Pass, Passes, RopeCount }
+import ./reach { Reach }
+import ./search
+
+// How a pass's part of the drawing is changed, from none of it to all that it can do.
+const drawing_changes = [0.0, 0.5, 0.85, 1.2, 2.0, 1e9]
+
+// `fed_tex` is what short waste is expected to leave of one carded rope.
+pub data Goal { target: Tex, reach: Reach, fed_tex: F64 }
+
+// A kind of change, to one pass by its index or to all of them.
+pub type Move = like_gaps | all_gaps | gap(Int) | ropes(Int) | ratio(Int)
+
+fn ratios_of(passes: [Pass]) -> List<F64> { passes.map(pass => F64(pass.ratio)) }
+
+// Returns none if no ratios give the target with these ropes.
+fn Goal.share_out(self, passes: Passes, wanted: [F64]) -> Passes? {
+  if not @reach.allows(passes.map(pass => pass.ropes), @target) { return none }
+  aim.share_out(@fed_tex, passes, wanted, @target)
+}
+
+pub fn at_widest_gaps(take passes: Passes, ropes: [RopeCount]) -> Passes {
+  for index, edit pass in passes {
+    pass = Pass { ..pass, gap_mm: pass.machine.max_gap_mm, ropes: ropes[index] }
+  }
+
+  passes
+}
+
+// Ratios at which each pass stretches the longest fiber as far as the others do. A pass whose gap
+// clears that fiber gets all the drawing that it can do.
+fn gentlest_ratios(mill: Mill) -> List<F64> {
+  longest = mill.lots
+      .filter(lot => lot.share_percent > 0)
+      .filter_map(lot => lot.lengths_mm.max())
+      .max()
+    else panic("some lot has a share")
+  mill.passes.map(pass => {
+    gap = F64(pass.machine.max_gap_mm)
+    1.0 + gap / max(F64(longest) - gap, 0.001)
+  })
+}
+
+// The gentlest setting, and the present ropes with the drawing shared evenly or as it is now.
+pub fn Goal.starts(self, mill: Mill, fewest_ropes: [RopeCount]) -> List<Passes> {
+  fewest = at_widest_gaps(mill.passes, fewest_ropes)
+  present = at_widest_gaps(mill.passes, mill.passes.map(pass => pass.ropes))
+  even = List.filled(mill.passes.size, 2.0)
+  [
+    @share_out(fewest, gentlest_ratios(mill)),
+    @share_out(fewest, even),
+    @share_out(present, even),
+    @share_out(mill.passes, ratios_of(mill.passes)),
+  ].filter_map(start => start)
+}
+
+// The new setting at the old gaps, and at the gaps where its ratios should break as much as before.
+fn with_matching_gaps(before: [Pass], new: Passes?) -> List<Passes> {
+  unmatched = new else return []
+  var matched: Passes = copy unmatched
+  for index, edit pass in matched {
+    if pass.ratio == before[index].ratio { continue }
+    pass.gap_mm = search.matching_gap(before[index], F64(pass.ratio))
+  }
+
+  [unmatched, matched]
+}
+
+// The pass's ratio follows its ropes, and the other passes make up what it can't.
+fn Goal.with_other_ropes(self, passes: Passes, index: Int) -> List<Passes> {
+  var settings = List<Passes>()
+  for ropes in 1..=passes[index].machine.capacity {
+    if ropes == passes[index].ropes { continue }
+    var changed: Passes = copy passes, wanted = ratios_of(passes)
+    changed[index].ropes = ropes
+    wanted[index] *= F64(ropes) / F64(passes[index].ropes)
+    settings.append(with_matching_gaps(passes, @share_out(changed, wanted)))
+  }
+
+  settings
+}
+
+fn Goal.with_other_ratio(self, passes: Passes, index: Int) -> List<Passes> {
+  drawing_changes.flat_map(change => {
+    var wanted = ratios_of(passes)
+
+    // A pass that hardly draws has to be able to start.
+    excess = wanted[index] - 1.0
+    wanted[index] = 1.0 + change * (if change > 1.0 { max(excess, 0.25) } else { excess })
+    with_matching_gaps(passes, @share_out(passes, wanted))
+  })
+}
+
+// Gaps are changed as they are for a recommendation.
+fn with_gaps(passes: Passes, plans: [search.Plan]) -> List<Passes> {
+  plans.filter_map(plan => advice.adjust_all(passes, plan))
+}
+
+pub fn Goal.neighbors(self, passes: Passes, move: Move) -> List<Passes> {
+  match move {
+    :like_gaps => with_gaps(passes, search.with_like_gaps(passes))
+    :all_gaps => with_gaps(passes, search.with_gaps_moved(passes, 0, passes.size))
+    :gap(index) => with_gaps(passes, search.with_gaps_moved(passes, index, index + 1))
+    :ropes(index) => @with_other_ropes(passes, index)
+    :ratio(index) => @with_other_ratio(passes, index)
+  }
+}

@@ -1,0 +1,37 @@
+import ./helpers { fixed_pass, is_exactly_nearest, pass_of, plain_mill }
+
+fn goal_for(passes: [Pass], target: Tex) -> Goal {
+  Goal { target, reach: Reach(passes, 100.0, 100.0), fed_tex: 100.0 }
+}
+
+test "every change keeps to the ordered weight" {
+  passes: Passes = [pass_of(90, 4, 3), pass_of(70, 3, 2)]
+  move: Move = each(:like_gaps, :all_gaps, :gap(1), :ropes(0), :ropes(1), :ratio(0), :ratio(1))
+  settings = goal_for(passes, 50).neighbors(passes, move)
+  expect settings.count(setting => setting != passes) >= 6
+  for setting in settings {
+    expect is_exactly_nearest(0.1, setting, 50) and aim.miss(100.0, setting, 50) < 0.25
+  }
+}
+
+test "another pass draws the ropes that are too many for their own, if there is one" {
+  passes: Passes = [pass_of(90, 8, 2), pass_of(90, 1, 1)]
+  expect goal_for(passes, 25)
+    .neighbors(passes, :ropes(0))
+    .has([pass_of(90, 8, 4), pass_of(90, 2, 1)])
+  alone: Passes = [passes[0]]
+  expect goal_for(alone, 25).neighbors(alone, :ropes(0))
+    == [[pass_of(90, 4, 1)], [pass_of(86, 4, 1)]]
+}
+
+test "all of the drawing can move to a pass, or away from it" {
+  passes: Passes = [pass_of(90, 2, 1), pass_of(90, 2, 1)]
+  settings = goal_for(passes, 25).neighbors(passes, :ratio(0)).map(setting => ratios_of(setting))
+  expect settings.has([4.0, 1.0]) and settings.has([1.0, 4.0])
+}
+
+test "the gentlest start draws least where the gap is narrowest" {
+  var mill = plain_mill()
+  mill.passes = [fixed_pass(60, 8), fixed_pass(80, 8), fixed_pass(90, 2)]
+  expect ratios_of(goal_for(mill.passes, 5).starts(mill, [1, 1, 1])[0]) == [2.0, 5.0, 2.0]
+}
