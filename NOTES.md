@@ -51,6 +51,7 @@
   numbers of ropes give it.
 - An order's fleece is its kilos, times the first sample's yarn and short waste over its yarn, plus that
   sample's start-up waste and fiber left inside, all by weight. Each lot is rounded up to 0.1 kg.
-- An order is also refused as too fine if every setting that kept to the limit was too fine.
+- An order is too fine if its weight comes to under 40 of the fleece's fibers, leaving out the short
+  waste, or if every setting that kept to the limit measured under 40 across.
 - A saved mill has the names and numbers that were entered, laid out afresh, and no defaults are filled
   in but the seed. It's saved before anything is printed, and stays if the output is then lost.

@@ -18,7 +18,7 @@ const slow_step = 2 * mm
 const fast_step = 5 * mm
 
 // A piece that is shorter than this drops out between the rollers.
-const shortest_kept = 12 * mm
+pub const shortest_kept = 12 * mm
 
 type Rollers { gap: Int, ratio: Ratio, hold: Int }
 

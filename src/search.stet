@@ -6,7 +6,7 @@ import ./line { Run, Sample }
 import ./mill { Hundredths, Mill, Pass }
 
 // A smaller gain in CV is mostly the luck of the sample, and not worth resetting a machine for.
-const least_gain = 0.005
+pub const least_gain = 0.005
 
 // Only used to propose gaps, each of which is then tried on the real fibers.
 const weak_fiber_stretch = 0.3
@@ -109,7 +109,7 @@ fn neighbors(passes: [Pass], move: Move) -> List<Plan> {
 }
 
 // What the search aims at is the yarn that leaves the last pass.
-fn cv_of(run: Run) -> F64 {
+pub fn cv_of(run: Run) -> F64 {
   claim run.stages.last() is some(last) and identical(result, last.evenness.cv_percent)
 
   run.yarn().evenness.cv_percent

@@ -1,0 +1,209 @@
+// Looks for the setting that makes the most even yarn of an ordered weight. Like the search for a
+// recommendation, it changes one thing at a time for as long as that helps. Until some setting has
+// been approved, what helps is breaking fewer fibers.
+import parallel
+import ./aim { Tex, fed_tex_of }
+import ./line { Run, Sample }
+import ./mill { Hundredths, Mill, Passes }
+import ./order { Approved, fills_order, least_fibers_across }
+import ./proposals { Goal, Move }
+import ./reach { Reach }
+import ./rollers { shortest_kept }
+import ./search { cv_of, least_gain }
+
+// Why an order can't be made. A pair of figures has one for each sample.
+pub type Refusal =
+  | out_of_reach(target: Tex, reach: Reach)
+  | too_fine(fibers_across: F64)
+  | too_many_breaks(limit: Hundredths, least: [Hundredths; 2])
+  | off_weight(target: Tex, tex: [F64; 2])
+
+// The part of a sample that is long enough to stay in the rope, whatever the setting.
+type Usable { share: F64, fiber_tex: F64 }
+
+fn Usable.new(sample: Sample) -> Usable {
+  var weight = 0, length = 0
+  for fiber in sample.rope.fibers {
+    if fiber.length < shortest_kept { continue }
+    weight += fiber.weight()
+    length += fiber.length
+  }
+
+  if weight == 0 { fail line.Stop.nothing_left(1) }
+  Usable {
+    share: F64(weight) / F64(sample.rope.fibers.sum(fiber => fiber.weight())),
+    fiber_tex: F64(weight) / F64(length) / 1000.0,
+  }
+}
+
+// The highest ratios may break fibers even at the widest gaps, and the lost pieces make the yarn
+// lighter still. That run can be slow, so it's only made if the target isn't reached without it.
+fn reach_of(mill: Mill, sample: Sample, fed_tex: F64, target: Tex) -> Reach {
+  unbroken = Reach(mill.passes, fed_tex, fed_tex)
+  if unbroken.fewest_ropes(mill.passes, target) is not none { return unbroken }
+
+  var lightest: Passes = proposals.at_widest_gaps(mill.passes, List.filled(mill.passes.size, 1))
+  for edit pass in lightest { pass.ratio = pass.machine.max_ratio }
+
+  // The sample doesn't have to suit a yarn that wasn't ordered.
+  run = line.run(sample, lightest) catch line.Stop(_) { return unbroken }
+  if run.ledger.breaks == 0 { return unbroken }
+  Reach(mill.passes, min(fed_tex_of(mill, run.kept_share()), fed_tex), fed_tex)
+}
+
+// What is remembered of a setting that was tried on both samples.
+type Tried {
+  passes: Passes,
+  kept_share: F64,
+  breaks_percent: [Hundredths; 2],
+  tex: [F64; 2],
+  fibers_across: F64,  // on the sample that has fewer
+}
+
+fn Tried.new(run: Run, check: Run) -> Tried {
+  Tried {
+    passes: run.passes(),
+    kept_share: run.kept_share(),
+    breaks_percent: [run.breaks_percent(), check.breaks_percent()],
+    tex: [run.yarn().evenness.mean_tex, check.yarn().evenness.mean_tex],
+    fibers_across: min(run.yarn().evenness.fibers_across, check.yarn().evenness.fibers_across),
+  }
+}
+
+fn Tried.most_breaks(self) -> Hundredths { max(@breaks_percent[0], @breaks_percent[1]) }
+
+fn too_fine(tried: [Tried]) -> Refusal? {
+  most = try tried.max_by(one => one.fibers_across)
+  if most.fibers_across < least_fibers_across { :too_fine(most.fibers_across) } else { none }
+}
+
+// The first reason why none of these settings was approved.
+fn refusal(tried: [Tried], limit: Hundredths, target: Tex) -> Refusal {
+  gentle = tried.filter(one => one.most_breaks() <= limit)
+  if (too_fine(tried) else too_fine(gentle)) is some(reason) { return reason }
+
+  closest =
+    gentle.min_by(one => max((one.tex[0] - F64(target)).abs(), (one.tex[1] - F64(target)).abs()))
+  if closest is some(one) { return :off_weight(target, one.tex) }
+
+  least = [0, 1].map(number => {
+    tried.map(one => one.breaks_percent[number]).min() else panic("a start was tried")
+  })
+
+  :too_many_breaks(limit, [least[0], least[1]])
+}
+
+// How a setting did on the first sample, and its passes once they're corrected for its short waste.
+type Score { passes: Passes, cv_percent: F64, breaks_percent: Hundredths }
+
+fn score(mill: Mill, sample: Sample, passes: Passes, target: Tex) -> Score {
+  run = line.run(sample, passes)
+  Score {
+    passes: aim.correct(fed_tex_of(mill, run.kept_share()), passes, target),
+    cv_percent: cv_of(run),
+    breaks_percent: run.breaks_percent(),
+  }
+}
+
+type Planner {
+  mill: Mill,
+  samples: [Sample; 2],
+  target: Tex,
+  reach: Reach,
+  seen: Set<Passes> = Set(),
+  tried: List<Tried> = [],
+  best: Approved? = none,
+}
+  claim if @best is some(found) {
+    found.mill == @mill and found.target == @target and found.trial.is_of(@samples)
+  }
+
+spec fn Planner.has_same_job(self, other: Planner) -> Bool {
+  identical(@mill, other.mill) and identical(@samples, other.samples) and @target == other.target
+}
+
+// The setting that changes are made to: the best so far, or else the gentlest.
+fn Planner.leader(self) -> Tried {
+  if @best is some(best) { return Tried(best.trial.run, best.trial.check) }
+  @tried.min_by(one => one.most_breaks()) else panic("a start was tried")
+}
+
+fn Planner.cv_to_beat(self) -> F64 {
+  @best.map(best => cv_of(best.trial.run) * (1.0 - least_gain)) else F64.infinity()
+}
+
+// Tries a setting on both samples, and returns true if it's the new best.
+fn Planner.try_out(edit self, passes: Passes) -> Bool {
+  claim @has_same_job(old self)
+
+  trial = order.try_aimed(@mill, @samples, passes, @target)
+  @tried.push(Tried(trial.run, trial.check))
+  if cv_of(trial.run) >= @cv_to_beat() { return false }
+  if @best is some(best) and cv_of(trial.check) >= cv_of(best.trial.check) { return false }
+  approved = order.approve(@mill, @target, trial) else return false
+  @best = approved
+  true
+}
+
+// Runs the new settings on the first sample, and tries the promising ones on both.
+fn Planner.consider(edit self, settings: [Passes]) {
+  claim @has_same_job(old self)
+
+  var fresh = List<Passes>()
+  for passes in settings {
+    if @seen.add(passes) { fresh.push(passes) }
+  }
+
+  scores = parallel.map(fresh, passes => score(@mill, @samples[0], passes, @target))
+  limit = @mill.max_breaks_percent
+  for scored in scores.sorted_by(scored => scored.cv_percent) {
+    if scored.cv_percent >= @cv_to_beat() or scored.breaks_percent > limit { continue }
+    if @try_out(scored.passes) { return }
+  }
+
+  gentlest = scores.min_by(scored => scored.breaks_percent) else return
+  if @best is none and gentlest.breaks_percent > limit { _ = @try_out(gentlest.passes) }
+}
+
+fn Planner.make(edit self, move: Move) {
+  claim @has_same_job(old self)
+
+  leader = @leader()
+  goal = Goal { target: @target, reach: @reach, fed_tex: fed_tex_of(@mill, leader.kept_share) }
+  @consider(goal.neighbors(leader.passes, move))
+}
+
+// Tries each kind of change once, and returns true if any helped. The last pass goes first, since
+// no later one evens out its clumps.
+fn Planner.improve(edit self) -> Bool {
+  claim @has_same_job(old self)
+
+  before = @leader().passes
+  for index in reverse 0..@mill.passes.size {
+    for move in [Move.ratio(index), :ropes(index), :gap(index)] { @make(move) }
+  }
+
+  @make(:all_gaps)
+  @leader().passes != before
+}
+
+pub fn plan(mill: Mill, samples: [Sample; 2], target: Tex) -> Approved {
+  claim if succeeds { result.trial.is_of(samples) }
+  claim if succeeds {
+    fills_order(result.trial.run, mill, target) and fills_order(result.trial.check, mill, target)
+  }
+
+  usable = Usable(samples[0])
+  fed_tex = fed_tex_of(mill, usable.share)
+  goal = Goal { target, reach: reach_of(mill, samples[0], fed_tex, target), fed_tex }
+  ropes = goal.reach.fewest_ropes(mill.passes, target)
+    else fail Refusal.out_of_reach(target, goal.reach.with_any_ropes(mill.passes))
+  fibers_across = F64(target) / usable.fiber_tex
+  if fibers_across < least_fibers_across { fail Refusal.too_fine(fibers_across) }
+
+  var planner = Planner { mill, samples, target, reach: goal.reach }
+  planner.consider(goal.starts(mill, ropes))
+  planner.make(:like_gaps)
+  while planner.improve() {}
+  planner.best else fail refusal(planner.tried, mill.max_breaks_percent, target)
+}

@@ -1,0 +1,121 @@
+import ./helpers { fixed_pass, is_exactly_nearest, pass_of, plain_mill, samples_of, small_mill }
+import ./mill { Percent, Ratio }
+
+fn run_for(mill: Mill, target: Tex) -> Run { plan(mill, samples_of(mill), target).trial.run }
+
+test "the plan comes close to the best of all a machine's settings" {
+  set_time_limit(120s)
+  var mill = small_mill()
+  mill.rope.sample_m = 12
+  mill.lots[1].lengths_mm = [20, 25, 30]
+  mill.max_breaks_percent = 0
+  mill.passes = [pass_of(100, 8, 1)]
+  found = run_for(mill, 31.25)
+  sample = Sample(mill)
+  for gap_mm in 40..=100 by 3 {
+    for ropes in 1..=4 {
+      run = line.run(sample, [pass_of(gap_mm, Ratio.units(160 * ropes), ropes)])
+      expect run.ledger.breaks > 0 or cv_of(found) < cv_of(run) * 1.05
+    }
+  }
+}
+
+test "the drawing moves to the machine that holds its fibers" {
+  var mill = plain_mill()
+  mill.passes = [fixed_pass(200, 8), fixed_pass(200, 8)]
+  firm = each(0, 1)
+  mill.passes[firm].machine.hold_mm = 10_000
+  mill.passes[1 - firm].machine.hold_mm = 5
+  mill.passes[1 - firm].ratio = 3.33
+  expect run_for(mill, 30).stages[firm].pass.ratio > 2.8
+}
+
+test "the only way to share the drawing that keeps to the limit is found" {
+  var mill = plain_mill()
+  mill.max_breaks_percent = 0
+  mill.lots[0].lengths_mm = [110]
+  mill.passes = [fixed_pass(80, 8), fixed_pass(100, 8)]  // They're safe up to 1.46 and 2.75.
+  expect run_for(mill, 26).ledger.breaks == 0
+}
+
+test "if even the gentlest start breaks too much, a gentler setting is looked for" {
+  var mill = plain_mill()
+
+  // The start goes by the few long fibers, and so gives the narrow gap too much to do.
+  mill.max_breaks_percent = 8
+  mill.lots[0].lengths_mm = List.filled(49, 100) + [200]
+  mill.passes = [fixed_pass(70, 8), fixed_pass(100, 8)]
+  expect run_for(mill, 26).stages[0].pass.ratio < 1.5
+}
+
+test "the reach allows for short fibers" {
+  var mill = plain_mill()
+  mill.lots[0].lengths_mm = [10, 10, 80]
+  mill.passes = [fixed_pass(100, 2)]
+  expect run_for(mill, 42) succeeds
+  _ = run_for(mill, each(39, 82)) catch Refusal.out_of_reach(_, reach) {
+    expect (reach.lightest - 40.0).abs() < 0.5 and (reach.heaviest - 80.0).abs() < 1.0
+    return
+  }
+
+  panic("it's out of reach")
+}
+
+test "the reach allows for the pieces of fibers that can't help breaking" {
+  var mill = plain_mill()
+  mill.max_breaks_percent = 100
+  mill.lots[0].lengths_mm = [20, 30]
+  mill.passes = [fixed_pass(20, 3)]
+  expect run_for(mill, 30) succeeds
+  expect run_for(mill, 20) fails Refusal.out_of_reach(_, _)
+}
+
+test "of the reasons for a refusal, the first that applies is given" {
+  var mill = plain_mill()
+  mill.lots[0].lengths_mm = [150]
+  mill.passes = [fixed_pass(100, 5)]
+  expect run_for(mill, 19.5) fails Refusal.out_of_reach(_, _)  // even with the lost pieces
+  expect run_for(mill, each(20, 25.71)) fails Refusal.too_fine(_)
+  expect run_for(mill, 30) fails Refusal.too_many_breaks(_, _)
+}
+
+fn tried_with(breaks_percent: [Hundredths; 2], tex: [F64; 2], fibers_across: F64) -> Tried {
+  Tried { passes: [fixed_pass(100, 5)], kept_share: 1.0, breaks_percent, tex, fibers_across }
+}
+
+test "a refusal has the figures of the settings that came closest" {
+  rough = [tried_with([2.01, 1], [26.0, 26.0], 40.0), tried_with([1.5, 3], [26.0, 26.0], 39.0)]
+  expect refusal(rough, 2, 26) == :too_many_breaks(2, [1.5, 1])
+  expect refusal(rough[1..], 2, 26) == :too_fine(39.0)
+  expect refusal(rough + [tried_with([2, 2], [26.0, 25.5], 39.5)], 2, 26) == :too_fine(39.5)
+
+  gentle = [tried_with([0, 0], [26.0, 28.0], 41.0), tried_with([2, 2], [27.0, 26.5], 41.0)]
+  expect refusal(rough[..] + gentle, 2, 26) == :off_weight(26, [27.0, 26.5])
+}
+
+type AnyTex = Tex where 28 <= it <= 150
+
+test "a plan keeps to the limit and the weight on both samples, with the nearest ratios" (
+  seed: Int,
+  limit: Percent,
+  target: AnyTex,
+) {
+  set_time_limit(120s)
+  var mill = plain_mill()
+  mill.seed = seed
+  mill.max_breaks_percent = limit
+  mill.rope.grams_per_m = 0.04
+  mill.rope.sample_m = 2
+  mill.passes[0].machine.min_gap_mm = 80
+  found = run_for(mill, target) catch Refusal.off_weight(_, tex) {
+    expect tex.any(one => (one / F64(target) - 1.0).abs() > 0.02)
+    return
+  }
+
+  expect found.ledger.short_waste > 0 or is_exactly_nearest(0.04, found.passes(), target)
+  for sample in samples_of(mill) {
+    run = line.run(sample, found.passes())
+    expect run.ledger.breaks * 100_00 <= limit.units * (run.ledger.entered - run.ledger.inside)
+    expect 0.98 <= run.yarn().evenness.mean_tex / F64(target) <= 1.02
+  }
+}
