@@ -75,7 +75,7 @@ pub fn share_out(fed_tex: F64, passes: Passes, wanted: [F64], target: Tex) -> Pa
 }
 
 // Corrects the passes' own ratios, unless they're as near as can be.
-pub fn correct(fed_tex: F64, passes: Passes, target: Tex) -> Passes {
+pub fn correct(fed_tex: F64, take passes: Passes, target: Tex) -> Passes {
   if is_nearest(fed_tex, passes, target) { return passes }
   share_out(fed_tex, passes, passes.map(pass => F64(pass.ratio)), target)
 }

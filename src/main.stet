@@ -3,10 +3,14 @@ import io
 import json
 import system
 import ./advice { can_replace, is_run_of }
+import ./aim
 import ./carding
 import ./chart
+import ./fleece
 import ./line { Sample }
 import ./mill { Mill }
+import ./order { fills_order }
+import ./planner
 import ./report
 import ./rope { meter }
 import ./search
@@ -18,10 +22,11 @@ data Options {
 }
 
 type Command =
-  | example                               // print a mill file to start from
+  | example  // print a mill file to start from
   | simulate(file: cli.FileOrDash, View)  // chart the yarn that the file's settings make
-  | recommend(file: cli.FileOrDash)       // find the gaps and ropes that make the most even yarn
-  | profile(file: cli.FileOrDash)         // print that yarn's weight at each centimeter, as CSV
+  | recommend(file: cli.FileOrDash)  // find the gaps and ropes that make the most even yarn
+  | order(file: cli.FileOrDash, Order)  // find the setting and the fleece for a yarn of any weight
+  | profile(file: cli.FileOrDash)  // print that yarn's weight at each centimeter, as CSV
 
 type Meters = mill.Hundredths where it >= 0
 
@@ -29,11 +34,20 @@ data View {
   at: Meters?,  // show a close-up this many meters along, and not at the worst place
 }
 
+data Order {
+  tex: aim.Tex,   // the yarn's weight, in grams to the kilometer
+  kg: fleece.Kg,  // how much of it to make
+  card: Bool,     // print just the setting and the fleece
+}
+
 Options is cli.Cli { command as "COMMAND" }
 View is cli.Cli { at as "--at METERS" }
+Order is cli.Cli { tex as "--tex T", kg as "--kg K" }
 
-// The claims on `recommend` are about every recommendation, since nothing else may word one.
+// The claims on `recommend` and `plan_order` are about every recommendation and card, since nothing
+// else may word one.
 claim never uses report.recommendation except [recommend]
+claim never uses report.card except [plan_order]
 
 data BeyondTheYarn { cuts: Int }
 data Untried { stop: line.Stop }
@@ -57,6 +71,10 @@ fn simulate(entered: Mill, view: View) -> Text {
   close_up_at = view.at.map(meters => meters.units)  // A cut is a hundredth of a meter.
   if close_up_at is some(cut) and cut > cuts { fail BeyondTheYarn { cuts } }
   report.simulation(outcome, entered.max_breaks_percent, close_up_at)
+}
+
+fn announce_search() {
+  if Terminal.is_terminal(:error) { io.print_error("Trying settings, which may take a minute…") }
 }
 
 fn recommend(entered: Mill) -> Text {
@@ -88,7 +106,7 @@ fn recommend(entered: Mill) -> Text {
 
   sample = Sample(entered)
   now = line.run(sample, entered.passes)
-  if Terminal.is_terminal(:error) { io.print_error("Trying settings, which may take a minute…") }
+  announce_search()
   check_sample = Sample(entered, 1)
   searched = search.search(entered, sample, check_sample) catch line.Stop(stop) {
     fail Untried { stop }
@@ -98,6 +116,32 @@ fn recommend(entered: Mill) -> Text {
     else fail NoSetting { limit: entered.max_breaks_percent, least_breaks: searched.least_breaks() }
 
   report.recommendation(now, line.run(check_sample, entered.passes), found, searched.tried())
+}
+
+fn plan_order(entered: Mill, ordered: Order) -> Text {
+  claim before report.card(found, _, _) {
+    fills_order(found.trial.run, entered, ordered.tex)
+      and fills_order(found.trial.check, entered, ordered.tex)
+      and found.trial.check.passes() == found.trial.run.passes()
+      and is_run_of(found.trial.run, Sample(entered, 0))
+      and is_run_of(found.trial.check, Sample(entered, 1))
+  }
+
+  claim before report.card(found, kg, amounts) {
+    total = amounts.sum(amount => amount.units)
+    kg == ordered.kg and fleece.delivers(10 * total, kg.units, found.trial.run.weights())
+  }
+
+  samples = [Sample(entered, 0), Sample(entered, 1)]
+  announce_search()
+  found = planner.plan(entered, samples, ordered.tex) catch line.Stop(stop) {
+    fail Untried { stop }
+  }
+
+  amounts = fleece.weigh_out(ordered.kg, entered.lots, found.trial.run.weights())
+  card = report.card(found, ordered.kg, amounts)
+  if ordered.card { return card }
+  "{card}\n{report.simulation(found.trial.run, entered.max_breaks_percent)}"
 }
 
 fn profile(entered: Mill) -> Text {
@@ -110,6 +154,7 @@ fn run(options: Options) -> List<u8> uses files.read, Stdin, Stderr, Terminal {
     :example => copy mill.example
     :simulate(file, view) => simulate(read_mill(file, options.seed), view).into_bytes()
     :recommend(file) => recommend(read_mill(file, options.seed)).into_bytes()
+    :order(file, ordered) => plan_order(read_mill(file, options.seed), ordered).into_bytes()
     :profile(file) => profile(read_mill(file, options.seed)).into_bytes()
   }
 }
@@ -128,6 +173,22 @@ fn explain(stop: line.Stop) -> Text {
   }
 }
 
+fn explain_refusal(refusal: planner.Refusal) -> Text {
+  match refusal {
+    :out_of_reach(target, reach) => {
+      is_in_a_hole = reach.lightest < F64(target) < reach.heaviest
+      hole = if is_in_a_hole { ", but no whole numbers of ropes give that weight" } else { "" }
+      "{report.short(target)} tex is out of the machines' reach. Their lightest yarn is {reach.lightest} tex and their heaviest is {reach.heaviest} tex{hole}"
+    }
+    :too_fine(fibers_across) => {
+      rounded_down = (fibers_across * 10.0).floor() / 10.0
+      "the yarn would be {rounded_down} fibers across, and it takes {order.least_fibers_across} to spin"
+    }
+    :too_many_breaks(limit, least) => "no setting tried kept to the breakage limit of {limit}% on both samples. The least was {least[0]}% on one and {least[1]}% on the other"
+    :off_weight(target, tex) => "the two samples' weights disagree too much, so raise sample_m. They came to {tex[0].to_fixed(2)} and {tex[1].to_fixed(2)} tex, and both have to be within {order.tolerance_percent}% of {report.short(target)}"
+  }
+}
+
 fn main() -> u8 {
   options = cli.read<Options>("rollers") catch e { return cli.report(e) }
   output = run(options) catch e {
@@ -139,12 +200,13 @@ fn main() -> u8 {
       line.Stop(stop) => explain(stop)
       Untried(untried) => "a setting couldn't be tried: {explain(untried.stop)}"
       NoSetting(found) => "no setting kept to the breakage limit of {found.limit}% on both samples. The gentlest broke {found.least_breaks[0]}% on one and {found.least_breaks[1]}% on the other"
+      planner.Refusal(refusal) => explain_refusal(refusal)
       BeyondTheYarn(yarn) =>
         "--at is beyond the yarn, which ends at {chart.position_m(yarn.cuts)} m"
     }
 
     return io.report(
-      if e is NoSetting(_) { 1 } else { 2 },
+      if e is NoSetting(_) | planner.Refusal(_) { 1 } else { 2 },
       "rollers: {system.unquoted_line(message)}",
     )
   }

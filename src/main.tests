@@ -1,7 +1,7 @@
 // These tests run the real main on a simulated machine.
 import csv
 import server/scenarios { CommandResult, run_command }
-import ./helpers { small_mill }
+import ./helpers { fixed_pass, plain_mill, small_mill }
 
 fn with_mill(entered: Mill, scene: fn()) {
   scenarios.run(main, autostart: false, files: [("mill.json", json.encode(entered))], scene)
@@ -41,7 +41,7 @@ test "the same seed gives the same report, from a file or from standard input" w
 }
 
 test "--seed takes the place of the file's seed, in every command" with scenarios {
-  command = each("simulate", "profile", "recommend")
+  command = each("simulate", "profile", "recommend", "order --tex 40 --kg 1")
   var entered = small_mill()
   entered.passes = [helpers.pass_of(100, 8, 1)]
   with_mill(entered, () => {
@@ -325,4 +325,186 @@ test "any fibers and settings give a report or a reason, and never a panic" (
 
   text = simulate(entered, View { at: none }) catch line.Stop(_) { return }
   expect text.contains("Whole line") and not text.contains("NaN") and not text.contains("inf")
+}
+
+// The mill that the cases in the ticket for orders start from.
+fn frame_mill() -> Mill {
+  var entered = plain_mill()
+  entered.rope = mill.CardedRope { grams_per_m: 1, unevenness_percent: 0, sample_m: 10 }
+  entered.passes = [mill.Pass { ..fixed_pass(100, 12), ratio: 4 }]
+  entered
+}
+
+fn printed(lines: [Str]) -> CommandResult { CommandResult { stdout: lines.join("\n") + "\n" } }
+
+fn cannot_be_made(message: Str) -> CommandResult {
+  CommandResult { ..refused(message), exit_code: 1 }
+}
+
+test "a card has a line for each pass and lot, and its total is the lots added up" with scenarios {
+  var entered = frame_mill()
+  entered.lots = [
+    mill.Lot { ..entered.lots[0], share_percent: 75 },
+    mill.Lot { name: "fawn", share_percent: 25, microns: 28, lengths_mm: [60, 75] },
+  ]
+  entered.passes = [fixed_pass(100, 4), fixed_pass(95, 5)]
+  entered.passes[1].machine.name = "spinner"
+  for edit pass in entered.passes { pass.ratio = 2 }
+  with_mill(entered, () => {
+    expect run_command("order mill.json --tex 50 --kg 2000 --card") == printed([
+      "Order: 2000 kg of 50 tex",
+      "1 frame: gap 100 mm, ropes 1, ratio 4",
+      "2 spinner: gap 95 mm, ropes 1, ratio 5",
+      "Weigh out 2000.2 kg of carded fleece:",
+      "white: 1500.1 kg",
+      "fawn: 500.1 kg",
+    ])
+  })
+}
+
+test "a yarn that is heavier than the rope takes more ropes" with scenarios {
+  var entered = frame_mill()
+  entered.passes[0].machine.capacity = 2
+  with_mill(small_mill(), () => {
+    command = "order - --tex 1500.50 --kg 7.25 --card --seed 3"
+    expect run_command(command, input: json.encode(entered)) == printed([
+      "Order: 7.25 kg of 1500.5 tex",
+      "1 frame: gap 100 mm, ropes 2, ratio 1.33",
+      "Weigh out 7.3 kg of carded fleece:",
+      "white: 7.3 kg",
+    ])
+  })
+}
+
+test "short waste lowers the ratio, and takes more fleece" with scenarios {
+  var entered = frame_mill()
+  entered.lots = [
+    mill.Lot { ..entered.lots[0], share_percent: 80 },
+    mill.Lot { name: "noils", share_percent: 20, microns: 25, lengths_mm: [10] },
+  ]
+  with_mill(entered, () => {
+    expect run_command("order mill.json --tex 640 --kg 4.25 --card") == printed([
+      "Order: 4.25 kg of 640 tex",
+      "1 frame: gap 100 mm, ropes 1, ratio 1.25",
+      "Weigh out 5.4 kg of carded fleece:",
+      "white: 4.3 kg",
+      "noils: 1.1 kg",
+    ])
+  })
+}
+
+test "after the card come a blank line and just what simulate prints" with scenarios {
+  var entered = plain_mill()
+  entered.passes = [fixed_pass(100, 12)]
+  with_mill(entered, () => {
+    var chosen = copy entered
+    chosen.passes[0].ratio = 2
+    simulated = run_command("simulate -", input: json.encode(chosen)).stdout
+    card = run_command("order mill.json --tex 50 --kg 1 --card").stdout
+    expect run_command("order mill.json --tex 50 --kg 1")
+      == CommandResult { stdout: "{card}\n{simulated}" }
+  })
+}
+
+test "an order that is out of reach is given the lightest and heaviest yarn" with scenarios {
+  with_mill(frame_mill(), () => {
+    expect run_command("order mill.json --tex 70 --kg 10") == cannot_be_made(
+      "70 tex is out of the machines' reach. Their lightest yarn is 83.33 tex and their heaviest is 1000 tex"
+    )
+
+    var entered = plain_mill()
+    entered.passes = [fixed_pass(100, 1.25)]
+    entered.passes[0].machine.capacity = 2
+    expect run_command("order - --tex 120 --kg 10", input: json.encode(entered)) == cannot_be_made(
+      "120 tex is out of the machines' reach. Their lightest yarn is 80 tex and their heaviest is 200 tex, but no whole numbers of ropes give that weight"
+    )
+  })
+}
+
+test "an order that is too fine is told how many fibers across it would be" with scenarios {
+  var entered = frame_mill()
+  entered.passes[0].machine.max_ratio = 60
+  with_mill(entered, () => {
+    expect run_command("order mill.json --tex 20 --kg 10")
+      == cannot_be_made("the yarn would be 31.1 fibers across, and it takes 40 to spin")
+    expect run_command("order mill.json --tex 25.71 --kg 10").stderr.contains(" 39.9 fibers")
+  })
+}
+
+test "an order that breaks too much is given the least breakage on each sample" with scenarios {
+  var entered = frame_mill()
+  entered.lots[0].lengths_mm = [150]
+  entered.passes[0].ratio = 1.05
+  trial = order.try_aimed(entered, helpers.samples_of(entered), entered.passes, 100)
+  breaks = [trial.run.breaks_percent(), trial.check.breaks_percent()]
+  expect breaks[0] != breaks[1]
+  with_mill(entered, () => {
+    expect run_command("order mill.json --tex 100 --kg 10") == cannot_be_made(
+      "no setting tried kept to the breakage limit of 2.00% on both samples. The least was {breaks[0]}% on one and {breaks[1]}% on the other"
+    )
+  })
+}
+
+test "if the samples' weights disagree, a longer sample is asked for, and that helps"
+    with scenarios {
+  var entered = plain_mill()
+  entered.rope.unevenness_percent = 40
+  entered.rope.sample_m = 1
+  entered.passes = [mill.Pass { ..fixed_pass(200, 12), ratio: 2 }]
+  tex = helpers.samples_of(entered).map(sample => {
+    line.run(sample, entered.passes).yarn().evenness.mean_tex.to_fixed(2)
+  })
+
+  with_mill(entered, () => {
+    expect run_command("order mill.json --tex 50 --kg 10") == cannot_be_made(
+      "the two samples' weights disagree too much, so raise sample_m. They came to {tex[0]} and {tex[1]} tex, and both have to be within 2% of 50"
+    )
+
+    var longer = copy entered
+    longer.rope.sample_m = 20
+    expect run_command("order - --tex 50 --kg 10", input: json.encode(longer)).exit_code == 0
+  })
+}
+
+test "an order's weight and kilos are needed, and have to be in range" with scenarios {
+  with_mill(plain_mill(), () => {
+    for tex in ["0.99", "100000.01", "50.001", "fine"] {
+      expect run_command("order mill.json --tex {tex} --kg 1").exit_code == 2
+    }
+
+    for rest in [
+      "--tex 50",
+      "--kg 1",
+      "--tex 50 --kg 0",
+      "--tex 50 --kg 100000.01",
+      "--tex 50 --kg 1.001",
+    ] {
+      expect run_command("order mill.json {rest}").exit_code == 2
+    }
+
+    for rest in ["--tex 1 --kg 0.01", "--tex 100000 --kg 100000"] {
+      expect run_command("order mill.json {rest}").stderr.contains("reach")
+    }
+  })
+}
+
+test "an order refuses a sample of the wrong size, or one that makes no yarn" with scenarios {
+  command = "order - --tex 50 --kg 1"
+  with_mill(plain_mill(), () => {
+    var entered = plain_mill()
+    entered.rope.sample_m = 1
+    entered.passes[0].machine.min_gap_mm = 100
+    expect run_command(command, input: json.encode(entered)) == refused(
+      "a setting couldn't be tried: pass 1 gets 1.0 m of rope and needs 1.2 m, so raise sample_m"
+    )
+
+    entered.lots[0].lengths_mm = [11]
+    expect run_command(command, input: json.encode(entered)) == refused(
+      "a setting couldn't be tried: pass 1 delivers nothing: the fibers are too short or too few"
+    )
+
+    entered.rope.sample_m = 10_000
+    expect run_command(command, input: json.encode(entered))
+      == refused("the sample has over 10,000,000 fibers, so lower sample_m")
+  })
 }

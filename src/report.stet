@@ -3,9 +3,11 @@ import unicode
 import ./advice { Advice }
 import ./chart
 import ./evenness { Evenness, cut_length, fault_at, fault_percent }
+import ./fleece { FleeceKg, Kg }
 import ./ledger { Ledger }
 import ./line { Run }
 import ./mill { Hundredths, Pass, Percent }
+import ./order { Approved }
 import ./rope { meter }
 
 // The first column is a label, and the rest are numbers.
@@ -15,7 +17,7 @@ fn table_of(rows: [List<Text>]) -> Text {
   unicode.format_table(rows, alignments)
 }
 
-fn short(number: Hundredths) -> Text { "{number.text().without_trailing_zeros()}" }
+pub fn short(number: Hundredths) -> Text { "{number.text().without_trailing_zeros()}" }
 
 pub fn meters(length: Int) -> Text { "{(F64(length) / F64(meter)).to_fixed(1)} m" }
 
@@ -170,6 +172,19 @@ pub fn recommendation(now: Run, now_check: Run, found: Advice, tried: Int) -> Te
     "With the recommended setting:\n",
     simulation(found.run, found.limit),
   ].join("\n")
+}
+
+// `amounts` has the fleece for each of the mill's lots.
+pub fn card(found: Approved, ordered: Kg, amounts: [FleeceKg]) -> Text {
+  var text = "Order: {short(ordered)} kg of {short(found.target)} tex\n"
+  for index, pass in found.trial.run.passes() {
+    setting = "gap {pass.gap_mm} mm, ropes {pass.ropes}, ratio {short(pass.ratio)}"
+    text.add("{label(index, pass)}: {setting}\n")
+  }
+
+  text.add("Weigh out {amounts.sum()} kg of carded fleece:\n")
+  for index, lot in found.mill.lots { text.add("{lot.name}: {amounts[index]} kg\n") }
+  text
 }
 
 // Each centimeter's weight, as CSV.
