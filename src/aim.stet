@@ -8,7 +8,7 @@ pub fn fed_tex_of(mill: Mill, kept_share: F64) -> F64 {
   F64(mill.rope.grams_per_m.units * 10) * kept_share
 }
 
-fn yarn_tex(fed_tex: F64, passes: [Pass]) -> F64 {
+pub fn yarn_tex(fed_tex: F64, passes: [Pass]) -> F64 {
   var tex = fed_tex
   for pass in passes { tex = tex * F64(100 * pass.ropes) / F64(pass.ratio.units) }
   tex

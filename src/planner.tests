@@ -48,6 +48,22 @@ test "if even the gentlest start breaks too much, a gentler setting is looked fo
   expect run_for(mill, 26).stages[0].pass.ratio < 1.5
 }
 
+test "a sample isn't refused over a heavy rope between the passes that nothing calls for" {
+  var mill = plain_mill()
+  mill.rope.unevenness_percent = 15
+  mill.rope.sample_m = 5
+  mill.passes = [pass_of(100, 4, 4), pass_of(100, 4, 4)]
+  for edit pass in mill.passes {
+    pass.machine.min_gap_mm = 100
+    pass.machine.max_ratio = 40
+  }
+
+  var undrawn: Passes = copy mill.passes
+  undrawn[0].ratio = 1
+  expect line.run(Sample(mill), undrawn) fails line.Stop.too_short(2, _, _)
+  expect run_for(mill, each(50, 100, 200)) succeeds
+}
+
 test "the reach allows for short fibers" {
   var mill = plain_mill()
   mill.lots[0].lengths_mm = [10, 10, 80]

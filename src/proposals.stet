@@ -8,6 +8,10 @@ import ./search
 // How a pass's part of the drawing is changed, from none of it to all that it can do.
 const drawing_changes = [0.0, 0.5, 0.85, 1.2, 2.0, 1e9]
 
+// A heavy rope between two passes is a short one, and a sample that is too short is refused. So
+// such a rope is only approached by this factor at a time, and for as long as that helps.
+const most_thickening = 1.5
+
 // `fed_tex` is what short waste is expected to leave of one carded rope.
 pub data Goal { target: Tex, reach: Reach, fed_tex: F64 }
 
@@ -20,6 +24,16 @@ fn ratios_of(passes: [Pass]) -> List<F64> { passes.map(pass => F64(pass.ratio)) 
 fn Goal.share_out(self, passes: Passes, wanted: [F64]) -> Passes? {
   if not @reach.allows(passes.map(pass => pass.ropes), @target) { return none }
   aim.share_out(@fed_tex, passes, wanted, @target)
+}
+
+// Whether a pass would deliver a rope that is much heavier than before, and than the carded one.
+fn thickens(before: [Pass], new: [Pass]) -> Bool {
+  for count in 1..new.size {
+    was = max(aim.yarn_tex(1.0, before[..count]), 1.0)
+    if aim.yarn_tex(1.0, new[..count]) > was * most_thickening { return true }
+  }
+
+  false
 }
 
 pub fn at_widest_gaps(take passes: Passes, ropes: [RopeCount]) -> Passes {
@@ -44,17 +58,21 @@ fn gentlest_ratios(mill: Mill) -> List<F64> {
   })
 }
 
-// The gentlest setting, and the present ropes with the drawing shared evenly or as it is now.
+// Each pass changes the rope's weight by the same factor, as far as it can.
+fn Goal.share_evenly(self, passes: Passes) -> Passes? {
+  thinning = (@fed_tex / F64(@target)).pow(1.0 / F64(passes.size))
+  @share_out(passes, passes.map(pass => F64(pass.ropes) * thinning))
+}
+
+// The gentlest setting comes first, and the present one, with its ratios corrected, last.
 pub fn Goal.starts(self, mill: Mill, fewest_ropes: [RopeCount]) -> List<Passes> {
   fewest = at_widest_gaps(mill.passes, fewest_ropes)
   present = at_widest_gaps(mill.passes, mill.passes.map(pass => pass.ropes))
-  even = List.filled(mill.passes.size, 2.0)
-  [
-    @share_out(fewest, gentlest_ratios(mill)),
-    @share_out(fewest, even),
-    @share_out(present, even),
-    @share_out(mill.passes, ratios_of(mill.passes)),
-  ].filter_map(start => start)
+  with_present_ropes = [@share_evenly(present), @share_out(mill.passes, ratios_of(mill.passes))]
+    .filter_map(start => start)
+    .filter(start => not thickens(mill.passes, start))
+  [@share_out(fewest, gentlest_ratios(mill)), @share_evenly(fewest)].filter_map(start => start)
+    + with_present_ropes
 }
 
 // The new setting at the old gaps, and at the gaps where its ratios should break as much as before.
@@ -84,7 +102,7 @@ fn Goal.with_other_ropes(self, passes: Passes, index: Int) -> List<Passes> {
 }
 
 fn Goal.with_other_ratio(self, passes: Passes, index: Int) -> List<Passes> {
-  drawing_changes.flat_map(change => {
+  settings = drawing_changes.flat_map(change => {
     var wanted = ratios_of(passes)
 
     // A pass that hardly draws has to be able to start.
@@ -92,6 +110,8 @@ fn Goal.with_other_ratio(self, passes: Passes, index: Int) -> List<Passes> {
     wanted[index] = 1.0 + change * (if change > 1.0 { max(excess, 0.25) } else { excess })
     with_matching_gaps(passes, @share_out(passes, wanted))
   })
+
+  settings.filter(setting => not thickens(passes, setting))
 }
 
 // Gaps are changed as they are for a recommendation.

@@ -41,11 +41,12 @@ pub fn Reach.with_any_ropes(self, passes: [Pass]) -> Reach {
 // Returns the ropes for each pass that reach the target with the least drawing, or none if no ropes
 // do. A machine with a low top ratio can leave a hole between one rope count and the next.
 pub fn Reach.fewest_ropes(self, passes: [Pass], target: Tex) -> List<RopeCount>? {
-  // Only the product matters, so just one choice is kept for each.
+  // Only the product matters, so just one choice is kept for each. It's the one that combines
+  // latest, which keeps the ropes between the passes light.
   var choices: List<List<RopeCount>> = [[]]
   for pass in passes {
     var longer = Map<u64, List<RopeCount>>()
-    for count in reverse 1..=pass.machine.capacity {
+    for count in 1..=pass.machine.capacity {
       for earlier in choices {
         if count > 1 and not @is_too_light(earlier + [count - 1], target) { continue }
         ropes = earlier + [count]
