@@ -4,11 +4,12 @@
 import parallel
 import ./aim { Tex, fed_tex_of }
 import ./line { Run, Sample }
-import ./mill { Hundredths, Mill, Passes }
+import ./mill { Hundredths, Mill, Pass, Passes }
 import ./order { Approved, fills_order, least_fibers_across }
 import ./proposals { Goal, Move }
 import ./reach { Reach }
 import ./rollers { shortest_kept }
+import ./rope { mm }
 import ./search { cv_of, least_gain }
 
 // Why an order can't be made. A pair of figures has one for each sample.
@@ -19,20 +20,22 @@ pub type Refusal =
   | off_weight(target: Tex, tex: [F64; 2])
 
 // The part of a sample that is long enough to stay in the rope, whatever the setting.
-type Usable { share: F64, fiber_tex: F64 }
+type Usable { share: F64, fiber_tex: F64, longest_mm: F64 }
 
 fn Usable.new(sample: Sample) -> Usable {
-  var weight = 0, length = 0
+  var weight = 0, length = 0, longest = 0
   for fiber in sample.rope.fibers {
     if fiber.length < shortest_kept { continue }
     weight += fiber.weight()
     length += fiber.length
+    longest = max(longest, fiber.length)
   }
 
   if weight == 0 { fail line.Stop.nothing_left(1) }
   Usable {
     share: F64(weight) / F64(sample.rope.fibers.sum(fiber => fiber.weight())),
     fiber_tex: F64(weight) / F64(length) / 1000.0,
+    longest_mm: F64(longest) / F64(mm),
   }
 }
 
@@ -42,8 +45,9 @@ fn reach_of(mill: Mill, sample: Sample, fed_tex: F64, target: Tex) -> Reach {
   unbroken = Reach(mill.passes, fed_tex, fed_tex)
   if unbroken.fewest_ropes(mill.passes, target) is not none { return unbroken }
 
-  var lightest: Passes = proposals.at_widest_gaps(mill.passes, List.filled(mill.passes.size, 1))
-  for edit pass in lightest { pass.ratio = pass.machine.max_ratio }
+  lightest = mill.passes.map(pass => {
+    Pass { ..pass, gap_mm: pass.machine.max_gap_mm, ratio: pass.machine.max_ratio, ropes: 1 }
+  })
 
   // The sample doesn't have to suit a yarn that wasn't ordered.
   run = line.run(sample, lightest) catch line.Stop(_) { return unbroken }
@@ -108,18 +112,19 @@ fn score(mill: Mill, sample: Sample, passes: Passes, target: Tex) -> Score {
 type Planner {
   mill: Mill,
   samples: [Sample; 2],
-  target: Tex,
-  reach: Reach,
+  goal: Goal,
   seen: Set<Passes> = Set(),
   tried: List<Tried> = [],
   best: Approved? = none,
 }
   claim if @best is some(found) {
-    found.mill == @mill and found.target == @target and found.trial.is_of(@samples)
+    found.mill == @mill and found.target == @goal.target and found.trial.is_of(@samples)
   }
 
 spec fn Planner.has_same_job(self, other: Planner) -> Bool {
-  identical(@mill, other.mill) and identical(@samples, other.samples) and @target == other.target
+  identical(@mill, other.mill)
+    and identical(@samples, other.samples)
+    and @goal.target == other.goal.target
 }
 
 // The setting that changes are made to: the best so far, or else the gentlest.
@@ -136,11 +141,11 @@ fn Planner.cv_to_beat(self) -> F64 {
 fn Planner.try_out(edit self, passes: Passes) -> Bool {
   claim @has_same_job(old self)
 
-  trial = order.try_aimed(@mill, @samples, passes, @target)
+  trial = order.try_aimed(@mill, @samples, passes, @goal.target)
   @tried.push(Tried(trial.run, trial.check))
   if cv_of(trial.run) >= @cv_to_beat() { return false }
   if @best is some(best) and cv_of(trial.check) >= cv_of(best.trial.check) { return false }
-  approved = order.approve(@mill, @target, trial) else return false
+  approved = order.approve(@mill, @goal.target, trial) else return false
   @best = approved
   true
 }
@@ -154,7 +159,7 @@ fn Planner.consider(edit self, settings: [Passes]) {
     if @seen.add(passes) { fresh.push(passes) }
   }
 
-  scores = parallel.map(fresh, passes => score(@mill, @samples[0], passes, @target))
+  scores = parallel.map(fresh, passes => score(@mill, @samples[0], passes, @goal.target))
   limit = @mill.max_breaks_percent
   for scored in scores.sorted_by(scored => scored.cv_percent) {
     if scored.cv_percent >= @cv_to_beat() or scored.breaks_percent > limit { continue }
@@ -169,7 +174,7 @@ fn Planner.make(edit self, move: Move) {
   claim @has_same_job(old self)
 
   leader = @leader()
-  goal = Goal { target: @target, reach: @reach, fed_tex: fed_tex_of(@mill, leader.kept_share) }
+  goal = Goal { ..@goal, fed_tex: fed_tex_of(@mill, leader.kept_share) }
   @consider(goal.neighbors(leader.passes, move))
 }
 
@@ -195,13 +200,19 @@ pub fn plan(mill: Mill, samples: [Sample; 2], target: Tex) -> Approved {
 
   usable = Usable(samples[0])
   fed_tex = fed_tex_of(mill, usable.share)
-  goal = Goal { target, reach: reach_of(mill, samples[0], fed_tex, target), fed_tex }
+  goal = Goal {
+    target,
+    reach: reach_of(mill, samples[0], fed_tex, target),
+    fed_tex,
+    longest_mm: usable.longest_mm,
+  }
+
   ropes = goal.reach.fewest_ropes(mill.passes, target)
     else fail Refusal.out_of_reach(target, goal.reach.with_any_ropes(mill.passes))
   fibers_across = F64(target) / usable.fiber_tex
   if fibers_across < least_fibers_across { fail Refusal.too_fine(fibers_across) }
 
-  var planner = Planner { mill, samples, target, reach: goal.reach }
+  var planner = Planner { mill, samples, goal }
   planner.consider(goal.starts(mill, ropes))
   planner.make(:like_gaps)
   while planner.improve() {}

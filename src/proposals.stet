@@ -12,8 +12,9 @@ const drawing_changes = [0.0, 0.5, 0.85, 1.2, 2.0, 1e9]
 // such a rope is only approached by this factor at a time, and for as long as that helps.
 const most_thickening = 1.5
 
-// `fed_tex` is what short waste is expected to leave of one carded rope.
-pub data Goal { target: Tex, reach: Reach, fed_tex: F64 }
+// `fed_tex` is what short waste is expected to leave of one carded rope, and `longest_mm` is that
+// rope's longest fiber.
+pub data Goal { target: Tex, reach: Reach, fed_tex: F64, longest_mm: F64 }
 
 // A kind of change, to one pass by its index or to all of them.
 pub type Move = like_gaps | all_gaps | gap(Int) | ropes(Int) | ratio(Int)
@@ -36,9 +37,15 @@ fn thickens(before: [Pass], new: [Pass]) -> Bool {
   false
 }
 
-pub fn at_widest_gaps(take passes: Passes, ropes: [RopeCount]) -> Passes {
+// No fiber breaks in a gap that clears the longest, and a wider one only makes clumps. Those would
+// hide what more ropes can do.
+fn Goal.widest_useful_gap(self, pass: Pass) -> Int {
+  @longest_mm.ceil().to_int_clamped(pass.machine.min_gap_mm, pass.machine.max_gap_mm)
+}
+
+fn Goal.with_gentle_gaps(self, take passes: Passes, ropes: [RopeCount]) -> Passes {
   for index, edit pass in passes {
-    pass = Pass { ..pass, gap_mm: pass.machine.max_gap_mm, ropes: ropes[index] }
+    pass = Pass { ..pass, gap_mm: @widest_useful_gap(pass), ropes: ropes[index] }
   }
 
   passes
@@ -46,16 +53,8 @@ pub fn at_widest_gaps(take passes: Passes, ropes: [RopeCount]) -> Passes {
 
 // Ratios at which each pass stretches the longest fiber as far as the others do. A pass whose gap
 // clears that fiber gets all the drawing that it can do.
-fn gentlest_ratios(mill: Mill) -> List<F64> {
-  longest = mill.lots
-      .filter(lot => lot.share_percent > 0)
-      .filter_map(lot => lot.lengths_mm.max())
-      .max()
-    else panic("some lot has a share")
-  mill.passes.map(pass => {
-    gap = F64(pass.machine.max_gap_mm)
-    1.0 + gap / max(F64(longest) - gap, 0.001)
-  })
+fn Goal.gentlest_ratios(self, passes: [Pass]) -> List<F64> {
+  passes.map(pass => 1.0 + F64(pass.gap_mm) / max(@longest_mm - F64(pass.gap_mm), 0.001))
 }
 
 // Each pass changes the rope's weight by the same factor, as far as it can.
@@ -66,22 +65,22 @@ fn Goal.share_evenly(self, passes: Passes) -> Passes? {
 
 // The gentlest setting comes first, and the present one, with its ratios corrected, last.
 pub fn Goal.starts(self, mill: Mill, fewest_ropes: [RopeCount]) -> List<Passes> {
-  fewest = at_widest_gaps(mill.passes, fewest_ropes)
-  present = at_widest_gaps(mill.passes, mill.passes.map(pass => pass.ropes))
+  fewest = @with_gentle_gaps(mill.passes, fewest_ropes)
+  present = @with_gentle_gaps(mill.passes, mill.passes.map(pass => pass.ropes))
   with_present_ropes = [@share_evenly(present), @share_out(mill.passes, ratios_of(mill.passes))]
     .filter_map(start => start)
     .filter(start => not thickens(mill.passes, start))
-  [@share_out(fewest, gentlest_ratios(mill)), @share_evenly(fewest)].filter_map(start => start)
+  [@share_out(fewest, @gentlest_ratios(fewest)), @share_evenly(fewest)].filter_map(start => start)
     + with_present_ropes
 }
 
 // The new setting at the old gaps, and at the gaps where its ratios should break as much as before.
-fn with_matching_gaps(before: [Pass], new: Passes?) -> List<Passes> {
+fn Goal.with_matching_gaps(self, before: [Pass], new: Passes?) -> List<Passes> {
   unmatched = new else return []
   var matched: Passes = copy unmatched
   for index, edit pass in matched {
     if pass.ratio == before[index].ratio { continue }
-    pass.gap_mm = search.matching_gap(before[index], F64(pass.ratio))
+    pass.gap_mm = min(search.matching_gap(before[index], F64(pass.ratio)), @widest_useful_gap(pass))
   }
 
   [unmatched, matched]
@@ -95,7 +94,7 @@ fn Goal.with_other_ropes(self, passes: Passes, index: Int) -> List<Passes> {
     var changed: Passes = copy passes, wanted = ratios_of(passes)
     changed[index].ropes = ropes
     wanted[index] *= F64(ropes) / F64(passes[index].ropes)
-    settings.append(with_matching_gaps(passes, @share_out(changed, wanted)))
+    settings.append(@with_matching_gaps(passes, @share_out(changed, wanted)))
   }
 
   settings
@@ -108,7 +107,7 @@ fn Goal.with_other_ratio(self, passes: Passes, index: Int) -> List<Passes> {
     // A pass that hardly draws has to be able to start.
     excess = wanted[index] - 1.0
     wanted[index] = 1.0 + change * (if change > 1.0 { max(excess, 0.25) } else { excess })
-    with_matching_gaps(passes, @share_out(passes, wanted))
+    @with_matching_gaps(passes, @share_out(passes, wanted))
   })
 
   settings.filter(setting => not thickens(passes, setting))

@@ -1,7 +1,7 @@
 import ./helpers { fixed_pass, is_exactly_nearest, pass_of, plain_mill }
 
 fn goal_for(passes: [Pass], target: Tex) -> Goal {
-  Goal { target, reach: Reach(passes, 100.0, 100.0), fed_tex: 100.0 }
+  Goal { target, reach: Reach(passes, 100.0, 100.0), fed_tex: 100.0, longest_mm: 90.0 }
 }
 
 test "every change keeps to the ordered weight" {
@@ -22,6 +22,11 @@ test "another pass draws the ropes that are too many for their own, if there is 
   alone: Passes = [passes[0]]
   expect goal_for(alone, 25).neighbors(alone, :ropes(0))
     == [[pass_of(90, 4, 1)], [pass_of(86, 4, 1)]]
+}
+
+test "a gap that follows a higher ratio opens no further than the longest fiber" {
+  passes: Passes = [pass_of(40, 1, 1)]
+  expect goal_for(passes, 100).neighbors(passes, :ropes(0)).has([pass_of(90, 4, 4)])
 }
 
 test "all of the drawing can move to a pass, or away from it" {
