@@ -24,7 +24,7 @@ data Options {
 type Command =
   | example  // print a mill file to start from
   | simulate(file: cli.FileOrDash, View)  // chart the yarn that the file's settings make
-  | recommend(file: cli.FileOrDash)  // find the gaps and ropes that make the most even yarn
+  | recommend(file: cli.FileOrDash, Saving)  // find the gaps and ropes that make the most even yarn
   | order(file: cli.FileOrDash, Order)  // find the setting and the fleece for a yarn of any weight
   | profile(file: cli.FileOrDash)  // print that yarn's weight at each centimeter, as CSV
 
@@ -34,30 +34,51 @@ data View {
   at: Meters?,  // show a close-up this many meters along, and not at the worst place
 }
 
+data Saving {
+  save: cli.File?,  // also write the mill with that setting to a new file
+}
+
 data Order {
-  tex: aim.Tex,   // the yarn's weight, in grams to the kilometer
-  kg: fleece.Kg,  // how much of it to make
-  card: Bool,     // print just the setting and the fleece
+  tex: aim.Tex,     // the yarn's weight, in grams to the kilometer
+  kg: fleece.Kg,    // how much of it to make
+  card: Bool,       // print just the setting and the fleece
+  save: cli.File?,  // also write the mill with that setting to a new file
 }
 
 Options is cli.Cli { command as "COMMAND" }
 View is cli.Cli { at as "--at METERS" }
-Order is cli.Cli { tex as "--tex T", kg as "--kg K" }
+Saving is cli.Cli { save as "--save NEW" }
+Order is cli.Cli { tex as "--tex T", kg as "--kg K", save as "--save NEW" }
 
 // The claims on `recommend` and `plan_order` are about every recommendation and card, since nothing
 // else may word one.
 claim never uses report.recommendation except [recommend]
 claim never uses report.card except [plan_order]
 
+// No file is ever overwritten, since the only way to write one needs a name that is free.
+claim never uses files except [files.read, io.save_new]
+
 data BeyondTheYarn { cuts: Int }
 data Untried { stop: line.Stop }
 data NoSetting { limit: mill.Percent, least_breaks: List<mill.Hundredths> }
+data NotSaved { cause: io.Error }
 
-fn read_mill(file: cli.FileOrDash, seed: Int?) -> Mill {
-  var entered = mill.parse(io.reader_or_stdin(file.path()).read_all())
+// What a command prints, and the mill file that it saves first.
+data Answer { output: List<u8>, new_mill: NewMill? = none }
+data NewMill { file: cli.File, text: Text }
+
+// The report on a setting that a search chose.
+data Choice { text: Text, passes: List<mill.Pass> }
+
+fn read_source(file: cli.FileOrDash) -> List<u8> { io.reader_or_stdin(file.path()).read_all() }
+
+fn parse_mill(source: [u8], seed: Int?) -> Mill {
+  var entered = mill.parse(source)
   if seed is some(chosen) { entered.seed = chosen }
   entered
 }
+
+fn read_mill(file: cli.FileOrDash, seed: Int?) -> Mill { parse_mill(read_source(file), seed) }
 
 fn simulate(entered: Mill, view: View) -> Text {
   claim before report.simulation(shown, limit, _) {
@@ -77,7 +98,7 @@ fn announce_search() {
   if Terminal.is_terminal(:error) { io.print_error("Trying settings, which may take a minute…") }
 }
 
-fn recommend(entered: Mill) -> Text {
+fn recommend(entered: Mill) -> Choice {
   claim before report.recommendation(_, _, found, _) {
     found.run.is_within(entered.max_breaks_percent)
       and found.check.is_within(entered.max_breaks_percent)
@@ -102,7 +123,9 @@ fn recommend(entered: Mill) -> Text {
       and is_run_of(found.check, Sample(entered, 1))
   }
 
-  claim if succeeds { last report.recommendation returned text and result == text }
+  claim if succeeds {
+    last report.recommendation returned text and result.text == text
+  }
 
   sample = Sample(entered)
   now = line.run(sample, entered.passes)
@@ -115,10 +138,11 @@ fn recommend(entered: Mill) -> Text {
   found = searched.best
     else fail NoSetting { limit: entered.max_breaks_percent, least_breaks: searched.least_breaks() }
 
-  report.recommendation(now, line.run(check_sample, entered.passes), found, searched.tried())
+  text = report.recommendation(now, line.run(check_sample, entered.passes), found, searched.tried())
+  Choice { text, passes: found.run.passes() }
 }
 
-fn plan_order(entered: Mill, ordered: Order) -> Text {
+fn plan_order(entered: Mill, ordered: Order) -> Choice {
   claim before report.card(found, _, _) {
     fills_order(found.trial.run, entered, ordered.tex)
       and fills_order(found.trial.check, entered, ordered.tex)
@@ -139,24 +163,64 @@ fn plan_order(entered: Mill, ordered: Order) -> Text {
   }
 
   amounts = fleece.weigh_out(ordered.kg, entered.lots, found.trial.run.weights())
-  card = report.card(found, ordered.kg, amounts)
-  if ordered.card { return card }
-  "{card}\n{report.simulation(found.trial.run, entered.max_breaks_percent)}"
+  var text = report.card(found, ordered.kg, amounts)
+  if not ordered.card {
+    text.add("\n{report.simulation(found.trial.run, entered.max_breaks_percent)}")
+  }
+
+  Choice { text, passes: found.trial.run.passes() }
 }
 
 fn profile(entered: Mill) -> Text {
   report.profile(line.run(Sample(entered), entered.passes).yarn().evenness)
 }
 
-// It has no clock and no chance but the seed's, so the same file and seed give the same answer.
-fn run(options: Options) -> List<u8> uses files.read, Stdin, Stderr, Terminal {
-  match options.command {
-    :example => copy mill.example
-    :simulate(file, view) => simulate(read_mill(file, options.seed), view).into_bytes()
-    :recommend(file) => recommend(read_mill(file, options.seed)).into_bytes()
-    :order(file, ordered) => plan_order(read_mill(file, options.seed), ordered).into_bytes()
-    :profile(file) => profile(read_mill(file, options.seed)).into_bytes()
+// This only spares the operator a search. It's `io.save_new` that can't overwrite a file.
+fn check_name_is_free(file: cli.File) {
+  is_taken = io.exists(file.path()) catch cause { fail NotSaved { cause } }
+  if is_taken { fail NotSaved { cause: io.error(file.path(), :exists) } }
+}
+
+fn choose<E>(
+  file: cli.FileOrDash,
+  seed: Int?,
+  save_as: cli.File?,
+  find: fn(Mill) -> Choice fails E,
+) -> Answer {
+  source = read_source(file)
+  entered = parse_mill(source, seed)
+  if save_as is some(new) { check_name_is_free(new) }
+  choice = find(entered)
+  Answer {
+    output: copy choice.text.bytes,
+    new_mill: save_as.map(new => NewMill {
+      file: new,
+      text: mill.rewrite(source, entered.seed, choice.passes),
+    }),
   }
+}
+
+// It has no clock and no chance but the seed's, so the same file and seed give the same answer.
+fn run(options: Options) -> Answer uses files.read, Stdin, Stderr, Terminal {
+  seed = options.seed
+  match options.command {
+    :example => Answer { output: copy mill.example }
+    :simulate(file, view) => Answer { output: simulate(read_mill(file, seed), view).into_bytes() }
+    :recommend(file, saving) => choose(file, seed, saving.save, entered => recommend(entered))
+    :order(file, ordered) =>
+      choose(file, seed, ordered.save, entered => plan_order(entered, ordered))
+    :profile(file) => Answer { output: profile(read_mill(file, seed)).into_bytes() }
+  }
+}
+
+// Returns what is to be printed.
+fn run_and_save(options: Options) -> List<u8> {
+  answer = run(options)
+  if answer.new_mill is some(new) {
+    io.save_new(new.file.path(), new.text) catch cause { fail NotSaved { cause } }
+  }
+
+  take answer.output
 }
 
 fn explain(stop: line.Stop) -> Text {
@@ -191,9 +255,10 @@ fn explain_refusal(refusal: planner.Refusal) -> Text {
 
 fn main() -> u8 {
   options = cli.read<Options>("rollers") catch e { return cli.report(e) }
-  output = run(options) catch e {
+  output = run_and_save(options) catch e {
     message = match e {
       io.Error(reason) => "{reason}"
+      NotSaved(failure) => "can't save {failure.cause}"
       json.Error(reason) => "{reason}"
       carding.TooManyFibers(_) =>
         "the sample has over {carding.max_fibers.with_commas()} fibers, so lower sample_m"
@@ -205,10 +270,13 @@ fn main() -> u8 {
         "--at is beyond the yarn, which ends at {chart.position_m(yarn.cuts)} m"
     }
 
-    return io.report(
-      if e is NoSetting(_) | planner.Refusal(_) { 1 } else { 2 },
-      "rollers: {system.unquoted_line(message)}",
-    )
+    code: u8 = match e {
+      NoSetting(_) | planner.Refusal(_) => 1
+      NotSaved(failure) if failure.cause.reason is not :exists => 3
+      else => 2
+    }
+
+    return io.report(code, "rollers: {system.unquoted_line(message)}")
   }
 
   io.write_stdout(output) catch e { return io.report(3, "rollers: output was lost: {e}") }

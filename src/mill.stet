@@ -68,4 +68,24 @@ Mill is Json
 // A misspelled name is refused, since the default that it left in place would go unnoticed.
 pub fn parse(source: [u8]) -> Mill { json.decode_strict<Mill>(source) }
 
+// Returns the mill file `source` with this seed and setting. It's edited as JSON, so
+// that what the operator left out stays out.
+pub fn rewrite(source: [u8], seed: Int, passes: [Pass]) -> Text {
+  var tree = json.parse(source).tree()
+  put_number(edit tree, ["seed"], "{seed}")
+  for index, pass in passes {
+    place = "{index}"
+    put_number(edit tree, ["passes", place, "gap_mm"], "{pass.gap_mm}")
+    put_number(edit tree, ["passes", place, "ratio"], pass.ratio.text().without_trailing_zeros())
+    put_number(edit tree, ["passes", place, "ropes"], "{pass.ropes}")
+  }
+
+  json.pretty(tree.json()) + "\n"
+}
+
+fn put_number(edit tree: json.Tree, path: [Str], digits: Str) {
+  number = json.Number.of(digits) else panic("it was printed from a number")
+  if not tree.put_at(path, :number(number)) { panic("the file has every pass") }
+}
+
 pub const example: [u8] = embed "../examples/mill.json"

@@ -87,3 +87,15 @@ test "the seed and the rope have the defaults in README.md" {
   mill = parse(roomy_mill.replace(`, "unevenness_percent":2, "sample_m":2`, ""))
   expect mill.seed == 1 and mill.rope.unevenness_percent == 5 and mill.rope.sample_m == 20
 }
+
+test "a rewritten file has the new seed and setting, and all else as it was entered" {
+  source = each("", "\u{feff}") + roomy_mill
+  passes = [Pass { ..parse(source).passes[0], gap_mm: 75, ratio: 2.5, ropes: 3 }]
+  written = rewrite(source, -7, passes)
+  expect parse(written) == Mill { ..parse(source), seed: -7, passes }
+
+  expected = roomy_mill
+    .replace(`"gap_mm":90, "ratio":1, "ropes":1`, `"gap_mm":75, "ratio":2.5, "ropes":3`)
+    .replace("}}]}", `}}], "seed":-7}`)
+  expect written.words().list().join("") == expected.words().list().join("")
+}
