@@ -156,6 +156,12 @@ fn plan_order(entered: Mill, ordered: Order) -> Choice {
     kg == ordered.kg and fleece.delivers(10 * total, kg.units, found.trial.run.weights())
   }
 
+  claim before report.card(found, kg, amounts) {
+    found.mill == entered
+      and found.target == ordered.tex
+      and amounts == fleece.weigh_out(kg, entered.lots, found.trial.run.weights())
+  }
+
   samples = [Sample(entered, 0), Sample(entered, 1)]
   announce_search()
   found = planner.plan(entered, samples, ordered.tex) catch line.Stop(stop) {

@@ -193,7 +193,10 @@ fn Planner.improve(edit self) -> Bool {
 }
 
 pub fn plan(mill: Mill, samples: [Sample; 2], target: Tex) -> Approved {
-  claim if succeeds { result.trial.is_of(samples) }
+  claim if succeeds {
+    result.mill == mill and result.target == target and result.trial.is_of(samples)
+  }
+
   claim if succeeds {
     fills_order(result.trial.run, mill, target) and fills_order(result.trial.check, mill, target)
   }
