@@ -37,7 +37,7 @@
 - `simulate` shows a setting that is over the limit, says so, and exits with 0.
 - A thick or thin place is a run of centimeters that are more than 30% off the mean weight. The
   tapered start of the yarn isn't measured, and positions count from the end of the taper.
-- The search aims at the lowest CV in the final yarn. It gives up a setting that is within the limit on
+- Each search aims at the lowest CV in the final yarn. It gives up a setting that is within the limit on
   both samples only for one whose CV is lower by over a two-hundredth, and is lower on the second too.
 - A present setting that is over the limit on either sample is given up, even for a less even one, and
   the recommendation says so. If no setting will do, the gentlest one's breakage on both is given.

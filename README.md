@@ -1,7 +1,7 @@
 # Alpaca fibers through the rollers
 
 `rollers` follows individual alpaca fibers through a mill's slow and fast rollers. It charts the thick
-and thin places in the yarn, and recommends roller gaps and how many ropes to combine.
+and thin places in the yarn, recommends roller gaps and how many ropes to combine, and plans orders.
 
     stet build -o tmp/rollers
     tmp/rollers example > mill.json            # then enter your own fleece and machines
@@ -9,10 +9,12 @@ and thin places in the yarn, and recommends roller gaps and how many ropes to co
     tmp/rollers simulate mill.json --at 120    # the same, with the close-up at 120 m
     tmp/rollers recommend mill.json            # better gaps and ropes, and the yarn that they make
     tmp/rollers profile mill.json --seed 2     # the weight of each centimeter as CSV, with other fibers
+    tmp/rollers order mill.json --tex 104 --kg 50   # the setting and the fleece for an order
 
-The example has 900,000 fibers. Simulating it takes a second or two, and a recommendation about a
-minute on four cores. The time grows with the number of fibers and with the ratios. The exit code is 1
-if no setting keeps to the breakage limit, 2 if the input can't be used, and 3 if the output was lost.
+The example has 900,000 fibers. Simulating it takes a second or two. On four cores, a recommendation
+takes a minute or so, and an order about two. The time grows with the number of fibers and with the
+ratios. The exit code is 1 if no setting keeps to the breakage limit or an order can't be made, 2 if
+the input can't be used, and 3 if the output was lost or a file couldn't be saved.
 
 A close-up from the example, in which a clump of short fibers makes a thick place:
 
@@ -36,6 +38,26 @@ CV is how much the weight varies from one centimeter to the next, so lower is mo
 what the same fibers would give if they lay purely by chance, which rollers can't be expected to beat.
 Tex is grams to the kilometer.
 
+## Orders
+`rollers order FILE --tex T --kg K` chooses every pass's gap, ropes and ratio for the most even yarn of
+T tex, and says how much fleece makes K kg of it. T is 1 to 100,000 and K is 0.01 to 100,000. It prints
+a card, and then what `simulate` prints for that setting. `--card` prints the card alone:
+
+    Order: 50 kg of 100 tex
+    1 frame: gap 100 mm, ropes 1, ratio 10
+    Weigh out 50.1 kg of carded fleece:
+    white: 50.1 kg
+
+The ratios and the fleece both make up for short waste. Start-up waste and fiber left inside are added
+to the fleece once. An order may move the drawing from one pass to another, so it can be more even than
+a recommendation of the same weight: a CV of 9.3 against 10.3 for the example.
+
+An order is refused if it's out of the machines' reach, if it would be under 40 fibers across, if no
+setting tried keeps to the breakage limit, or if two samples don't both measure within 2% of T.
+
+With `--save NEW`, `order` and `recommend` also write the mill with the chosen setting and the seed that
+was used. Simulating NEW prints the same report. If NEW exists, they exit with 2 before searching.
+
 ## The mill file
 It's JSON, like [examples/mill.json](examples/mill.json), whose measurements are made up. Numbers may
 have two decimal places, except for those marked whole.
@@ -58,9 +80,9 @@ have two decimal places, except for those marked whole.
 | | `hold_mm` | how far fast fibers slide past a floating one before it goes along | whole, 1–10,000 | 40 |
 
 To fit in memory, a sample may have up to 10 million fibers (1 GB to simulate, and about that for each
-core to recommend), and a pass may deliver up to 100 km. The pieces of broken fibers come on top of
-that: 10 million fibers of 600 mm, shredded in a 20 mm gap, took 6 GB. A recommendation tries each
-machine's narrowest gap, so it can meet that too. The example's fibers take a few minutes to simulate
+core to recommend or order), and a pass may deliver up to 100 km. The pieces of broken fibers come on top of
+that: 10 million fibers of 600 mm, shredded in a 20 mm gap, took 6 GB. Both searches try each
+machine's narrowest gap, so they can meet that too. The example's fibers take a few minutes to simulate
 with the highest ratio, gap and hold together.
 
 ## The model
@@ -95,14 +117,23 @@ Proved for every run that finishes:
 - **Your machines.** A recommended gap, ratio and rope count are within your machine's limits, and each
   pass's ropes over its ratio, which sets the weight, stays within half a percent of yours. The
   weight of the yarn itself is only tested.
-- **The search.** When it compares a setting with its best so far, it switches only if the yarn's CV is
-  lower by over a two-hundredth, and is lower on the second sample too. It's only tested that it
-  starts from your own setting, if that keeps to the limit on both samples, and that it finds a good
-  one, or any at all. It tries a hundred or two, and may miss the very best.
+- **A recommendation's search.** When it compares a setting with its best so far, it switches only if
+  the yarn's CV is lower by over a two-hundredth, and is lower on the second sample too. It's only
+  tested that it starts from your own setting, if that keeps to the limit on both samples, and that it
+  finds a good one, or any at all. It tries a hundred or two, and may miss the very best.
+- **An order's setting.** It's within your machines' limits. On the sample that `simulate` follows, and
+  on a second one, it keeps to your breakage limit, and its yarn measures within 2% of the ordered
+  weight and at least 40 fibers across. The measuring is only tested. So are how near the ratios aim,
+  that the setting is an even one, and that an order is only refused for the reason given. The search
+  changes one thing at a time, and may miss the best setting.
+- **An order's fleece.** The lots on the card add up to enough for the order, at the first sample's
+  losses. Weighing that sample's yarn and losses is only tested.
 
 The proofs begin once the file has been read, and stop where a run is handed over to be printed.
 
-Checked by the compiler: no command reads a clock, or uses any chance but the seed's.
+Checked by the compiler: no answer depends on a clock, or on any chance but the seed's. The only call
+that writes a file is one that refuses a name that is taken. (On a few shared folders, that call could
+still replace a file that another program makes at the same instant.)
 
 Checked at run time: the ranges in the file, and arithmetic and indexes.
 
@@ -110,6 +141,7 @@ Also only tested:
 - How fibers move. On small ropes, a pass gives exactly what a slow, plain version of it does. Both
   follow the same model, so that says nothing about a real mill.
 - Reading the file, the blend, the fibers' strengths and the evenness figures.
-- That each figure is printed under its own heading, the charts, the CSV, the messages and the exit
-  codes.
+- That each figure is printed under its own heading, the charts, the card, the CSV, the messages and the
+  exit codes.
+- What a saved mill holds, and that it's saved whole or not at all.
 - That a seed repeats, even though the search runs on several cores.
