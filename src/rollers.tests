@@ -200,7 +200,9 @@ fn plain_breaks(fiber: Fiber, gap: Int, percent: Int) -> Bool {
   (fiber.length - gap) * (percent - 100) / 100 > gap * fiber.stretch_per_mille / 1000
 }
 
-fn in_order(fibers: [Fiber]) -> List<Fiber> { fibers.sorted_by(f => (f.head, f.length)) }
+fn in_order(fibers: [Fiber]) -> List<Fiber> {
+  fibers.sorted_by(f => (f.head, f.length, f.millitex))
+}
 
 fn weight_of(fibers: [Fiber]) -> Int { fibers.sum(fiber => fiber.length * fiber.millitex) }
 
