@@ -1,8 +1,7 @@
 # Notes
 
 ## Open questions
-- **Should an order just beyond the machines' reach be taken?** Here it's refused, even if their
-  lightest or heaviest yarn is within 2% of it, since no setting aims at the ordered weight itself.
+None.
 
 ## Rules that must always hold
 1. Every fiber that enters is counted as delivered, still inside or waste.
@@ -16,6 +15,8 @@
    of the ordered weight and is at least 40 fibers across.
 8. The fleece on the card is never too little for the order, at the sample's losses.
 9. Saving never overwrites a file.
+10. Every gap that I'm given is one of its machine's notches.
+11. A mill without `notch_mm`, or with 1, gets the same answers as it did before there were notches.
 
 ## Other rules that a user would notice
 - A recommendation scales a pass's ratio with its ropes. It keeps ropes over ratio even where short
@@ -41,14 +42,19 @@
   both samples only for one whose CV is lower by over a two-hundredth, and is lower on the second too.
 - A present setting that is over the limit on either sample is given up, even for a less even one, and
   the recommendation says so. If no setting will do, the gentlest one's breakage on both is given.
+- An entered gap that is between two notches, or past the last one, is refused and never rounded. One
+  that is outside its machine's range is refused for that. Both messages count passes from `passes[0]`.
+- Notches only limit which gaps can be set. They don't change what a gap does to the fibers.
 - An unknown name in the mill file is refused. A file named `-` is standard input.
 - An order aims at its weight by arithmetic: the carded rope, times the ropes, over the ratios, less
   each pass's short waste in the first sample. With no short waste, no ratio can be moved by a hundredth
   to come nearer.
 - The machines' reach is taken to the nearest 0.01 tex, after short waste. The heaviest yarn has every
-  rope at a ratio of 1. The lightest has one rope at the highest ratios and the widest gaps, so
+  rope at a ratio of 1. The lightest has one rope at the highest ratios and the widest notches, so
   shredding the fleece on purpose doesn't count. A weight between them is out of reach too if no whole
   numbers of ropes give it.
+- An order just beyond the machines' reach is refused, even if their lightest or heaviest yarn is within
+  2% of it. The message gives both, so that the nearer can be ordered.
 - An order's fleece is its kilos, times the first sample's yarn and short waste over its yarn, plus that
   sample's start-up waste and fiber left inside, all by weight. Each lot is rounded up to 0.1 kg.
 - An order is too fine if its weight comes to under 40 of the fleece's fibers, leaving out the short
