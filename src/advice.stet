@@ -18,7 +18,7 @@ pub fn adjust(pass: Pass, setting: Setting) -> Pass? {
 
   // No setting is passed over if the machine can take it, and the ratio that it calls for.
   claim if 1 <= setting.ropes <= pass.machine.capacity
-      and pass.machine.min_gap_mm <= setting.gap_mm <= pass.machine.max_gap_mm
+      and pass.machine.has_notch_at(setting.gap_mm)
       and 100 * pass.ropes
         <= pass.ratio.units * setting.ropes
         <= pass.machine.max_ratio.units * pass.ropes {
@@ -27,7 +27,7 @@ pub fn adjust(pass: Pass, setting: Setting) -> Pass? {
 
   machine = pass.machine
   if not (1 <= setting.ropes <= machine.capacity) { return none }
-  if not (machine.min_gap_mm <= setting.gap_mm <= machine.max_gap_mm) { return none }
+  if not machine.has_notch_at(setting.gap_mm) { return none }
 
   hundredths = (2 * pass.ratio.units * setting.ropes + pass.ropes) / (2 * pass.ropes)
   if not (100 <= hundredths <= machine.max_ratio.units) { return none }

@@ -1,4 +1,4 @@
-import ./helpers { pass_of, small_mill }
+import ./helpers { notched, pass_of, small_mill }
 
 fn with_ropes(pass: Pass, ropes: Int) -> Pass? { adjust(pass, Setting { gap_mm: 50, ropes }) }
 
@@ -10,6 +10,12 @@ test "the ratio follows the ropes, as far as the machine allows" {
   expect with_ropes(pass_of(90, 1.9, 2), 1) is none   // slower than the slow pair
   expect with_ropes(pass_of(90, 1, 1), each(-1, 0, 5)) is none
   expect adjust(pass_of(90, 4, 2), Setting { gap_mm: each(39, 101), ropes: 2 }) is none
+}
+
+test "a gap between notches, or past the last, isn't taken" {
+  pass = notched(pass_of(92, 4, 2), 92, 125, 10)
+  gap_mm = each(80..140)
+  expect (adjust(pass, Setting { gap_mm, ropes: 2 }) is not none) == [92, 102, 112, 122].has(gap_mm)
 }
 
 const narrow: List<Setting> = [Setting { gap_mm: 60, ropes: 2 }, Setting { gap_mm: 60, ropes: 2 }]

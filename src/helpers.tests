@@ -1,6 +1,6 @@
 import ./line { Sample }
 import ./mill {
-  CardedRope, GapMm, GramsPerM, Hundredths, Lot, Machine, Mill, Pass, Ratio, RopeCount,
+  CardedRope, GapMm, GramsPerM, Hundredths, Lot, Machine, Mill, NotchMm, Pass, Ratio, RopeCount,
 }
 
 pub fn pass_of(gap_mm: GapMm, ratio: Ratio, ropes: RopeCount) -> Pass {
@@ -32,6 +32,11 @@ pub fn fixed_pass(gap_mm: GapMm, max_ratio: Ratio) -> Pass {
   }
 
   Pass { gap_mm, ratio: 1, ropes: 1, machine }
+}
+
+// The same setting, on a machine with these notches.
+pub fn notched(pass: Pass, min_gap_mm: GapMm, max_gap_mm: GapMm, notch_mm: NotchMm) -> Pass {
+  Pass { ..pass, machine: Machine { ..pass.machine, min_gap_mm, max_gap_mm, notch_mm } }
 }
 
 // One pass, and an even rope of 100 tex with no short fibers. A yarn of 25.72 tex is 40 across.

@@ -1,7 +1,7 @@
 // These tests run the real main on a simulated machine.
 import csv
 import server/scenarios { CommandResult, run_command }
-import ./helpers { fixed_pass, plain_mill, small_mill }
+import ./helpers { fixed_pass, notched, plain_mill, small_mill }
 
 fn with_mill(entered: Mill, scene: fn()) {
   scenarios.run(main, autostart: false, files: [("mill.json", json.encode(entered))], scene)
@@ -583,5 +583,100 @@ test "a mill is saved whole or not at all" with scenarios {
   set_time_limit(120s)
   with_mill(quick_mill(), () => {
     scenarios.check_all_or_nothing("order mill.json --tex 80 --kg 1 --card --save new.json")
+  })
+}
+
+// The mill that the cases in the ticket for notches start from.
+fn notched_mill(gap_mm: mill.GapMm) -> Mill {
+  var entered = frame_mill()
+  entered.passes = [notched(mill.Pass { ..fixed_pass(gap_mm, 12), ratio: 4 }, 92, 125, 10)]
+  entered
+}
+
+test "a card gives a notch, and the saved mill keeps its notches" with scenarios {
+  var entered = frame_mill()
+  entered.passes = [notched(mill.Pass { ..fixed_pass(142, 12), ratio: 4 }, 42, 200, 50)]
+  with_mill(entered, () => {
+    expect run_command("order mill.json --tex 100 --kg 50 --card --save new.json") == printed([
+      "Order: 50 kg of 100 tex",
+      "1 frame: gap 92 mm, ropes 1, ratio 10",
+      "Weigh out 50.1 kg of carded fleece:",
+      "white: 50.1 kg",
+    ])
+
+    expect run_command("order new.json --tex 125 --kg 20 --card") == printed([
+      "Order: 20 kg of 125 tex",
+      "1 frame: gap 92 mm, ropes 1, ratio 8",
+      "Weigh out 20.1 kg of carded fleece:",
+      "white: 20.1 kg",
+    ])
+  })
+}
+
+test "each machine has its own notches, and may have just one" with scenarios {
+  var entered = frame_mill()
+  entered.lots = [
+    mill.Lot { ..entered.lots[0], share_percent: 75 },
+    mill.Lot { name: "fawn", share_percent: 25, microns: 28, lengths_mm: [60, 75] },
+  ]
+  entered.passes = [
+    notched(fixed_pass(151, 4), 31, 160, 60),
+    notched(fixed_pass(95, 5), 95, 104, 10),
+  ]
+  entered.passes[1].machine.name = "spinner"
+  for edit pass in entered.passes { pass.ratio = 2 }
+  with_mill(entered, () => {
+    expect run_command("order mill.json --tex 50 --kg 12 --card") == printed([
+      "Order: 12 kg of 50 tex",
+      "1 frame: gap 91 mm, ropes 1, ratio 4",
+      "2 spinner: gap 95 mm, ropes 1, ratio 5",
+      "Weigh out 12.2 kg of carded fleece:",
+      "white: 9.1 kg",
+      "fawn: 3.1 kg",
+    ])
+  })
+}
+
+test "a recommendation gives a notch, in its table and in the saved mill" with scenarios {
+  var entered = plain_mill()
+  entered.passes = [notched(mill.Pass { ..fixed_pass(192, 12), ratio: 4 }, 42, 200, 50)]
+  with_mill(entered, () => {
+    output = run_command("recommend mill.json --save new.json").stdout
+    expect recommended_in(output.lines()[3]) == ["92", "1", "4"]
+    saved = scenarios.read_file("new.json") else panic("it was saved")
+    expect mill.parse(saved).passes == [mill.Pass { ..entered.passes[0], gap_mm: 92 }]
+  })
+}
+
+test "a notch is simulated as the same gap is without notches" with scenarios {
+  command = each("simulate", "profile")
+  var entered = notched_mill(112)
+  entered.rope.grams_per_m = 0.5
+  with_mill(entered, () => {
+    result = run_command("{command} mill.json")
+    without = json.encode(entered).replace(`"notch_mm":10,`, "")
+    expect not without.contains("notch") and run_command("{command} -", input: without) == result
+    expect command == "profile"
+      or result.stdout.contains(
+        "\n1 frame      1     112      4  125.0   7.5          7.0      0.00\n"
+      )
+    expect result.exit_code == 0
+  })
+}
+
+test "a gap that isn't a notch, or a notch_mm that can't be, is refused by every command"
+    with scenarios {
+  command = each("simulate -", "profile -", "recommend -", "order - --tex 100 --kg 50")
+  source = json.encode(notched_mill(92))
+  with_mill(plain_mill(), () => {
+    for gap_mm in ["100", "125"] {
+      expect run_command(command, input: source.replace(`"gap_mm":92`, `"gap_mm":` + gap_mm))
+        == refused(`"passes[0]": has a gap that isn't one of the machine's notches`)
+    }
+
+    expect run_command(command, input: source.replace(`"notch_mm":10`, `"notch_mm":0`))
+      == refused(`"passes[0].machine.notch_mm": must be 1 to 1000`)
+    expect run_command(command, input: source.replace(`"notch_mm":10`, `"notch_mm":2.5`))
+      == refused(`"passes[0].machine.notch_mm": must be a whole number`)
   })
 }

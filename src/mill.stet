@@ -6,6 +6,7 @@ pub type Hundredths = Decimal(2)
 pub type Percent = Hundredths where 0 <= it <= 100
 pub type Ratio = Hundredths where 1 <= it <= 200
 pub type GapMm = Int where 20 <= it <= 1000
+pub type NotchMm = Int where 1 <= it <= 1000
 pub type RopeCount = Int where 1 <= it <= 64
 
 pub type LengthMm = Hundredths where 1 <= it <= 600
@@ -41,16 +42,35 @@ pub data Machine {
   capacity: RopeCount,
   min_gap_mm: GapMm,
   max_gap_mm: GapMm,
+  notch_mm: NotchMm = 1,  // from one gap that it can be set to, to the next
   max_ratio: Ratio,
   // How far fast fibers have to slide past a floating one, on average, to carry it off. Pins and
   // aprons raise it.
   hold_mm: HoldMm = 40,
 } where min_gap_mm <= max_gap_mm, "min_gap_mm is above max_gap_mm"
 
+pub fn Machine.has_notch_at(self, gap_mm: Int) -> Bool {
+  @min_gap_mm <= gap_mm <= @max_gap_mm and (gap_mm - @min_gap_mm) % @notch_mm == 0
+}
+
+// The widest notch that is no wider than this gap, or else the narrowest of all.
+pub fn Machine.round_down(self, gap_mm: Int) -> GapMm {
+  above_min = gap_mm.clamp(@min_gap_mm, @max_gap_mm) - @min_gap_mm
+  @min_gap_mm + above_min / @notch_mm * @notch_mm
+}
+
+// The narrowest notch that is no narrower than this gap, or else the widest of all.
+pub fn Machine.round_up(self, gap_mm: Int) -> GapMm {
+  @round_down(min(gap_mm, @max_gap_mm) + @notch_mm - 1)
+}
+
+pub fn Machine.widest_notch(self) -> GapMm { @round_down(@max_gap_mm) }
+
 // One trip through a machine. A setting that the machine can't take is not a Pass.
 pub data Pass { gap_mm: GapMm, ratio: Ratio, ropes: RopeCount, machine: Machine }
   where ropes <= machine.capacity, "has more ropes than the machine's capacity",
     machine.min_gap_mm <= gap_mm <= machine.max_gap_mm, "has a gap outside the machine's range",
+    machine.has_notch_at(gap_mm), "has a gap that isn't one of the machine's notches",
     ratio <= machine.max_ratio, "has a ratio above the machine's max_ratio"
 
 pub type Passes = List<Pass> where it.size > 0, "needs at least one pass"

@@ -7,7 +7,7 @@ test "the example is read, with defaults for what it leaves out" {
   mill = parse(example)
   expect mill.lots.map(lot => lot.stretch_percent.units) == [35_00, 30_00]
   expect mill.passes.map(pass => pass.ropes) == [4, 3, 1]
-  expect mill.passes[0].machine.hold_mm == 40
+  expect mill.passes[0].machine.hold_mm == 40 and mill.passes[0].machine.notch_mm == 1
 }
 
 test "only whole ropes are accepted, up to the machine's capacity" {
@@ -28,6 +28,36 @@ test "a setting that the machine can't take is refused" {
   expect refusal(`"ratio": 8`, `"ratio": 0.99`) == `"passes[2].ratio": must be 1 to 200`
 }
 
+test "a gap has to be a notch, counted from its own machine's narrowest" {
+  // The spinner's gap is 180 mm, and the other machines keep every millimeter.
+  expect refusal(`"min_gap_mm": 80`, `"min_gap_mm": 82, "notch_mm": 49`) == "accepted"
+  expect refusal(`"min_gap_mm": 80`, `"min_gap_mm": 80, "notch_mm": 60`)
+    == `"passes[2]": has a gap that isn't one of the machine's notches`
+  expect refusal(`"min_gap_mm": 80`, `"min_gap_mm": 181, "notch_mm": 60`)
+    == `"passes[2]": has a gap outside the machine's range`
+}
+
+type NearGap = Int where -100 <= it <= 1100
+
+test "the notches, and rounding to them, are as counting up from the narrowest finds" (
+  ends: [GapMm; 2],
+  notch_mm: NotchMm,
+  gap_mm: NearGap,
+) {
+  min_gap_mm = min(ends[0], ends[1])
+  max_gap_mm = max(ends[0], ends[1])
+  machine = Machine { name: "a", capacity: 1, min_gap_mm, max_gap_mm, notch_mm, max_ratio: 1 }
+  var notches = List<Int>()
+  for notch in min_gap_mm..=max_gap_mm by notch_mm { notches.push(notch) }
+
+  for any_mm in 0..=2000 { expect machine.has_notch_at(any_mm) == notches.has(any_mm) }
+  widest = notches[notches.size - 1]
+  expect machine.widest_notch() == widest
+  expect machine.round_down(gap_mm)
+    == (notches.last_where(notch => notch <= gap_mm) else notches[0])
+  expect machine.round_up(gap_mm) == (notches.first_where(notch => notch >= gap_mm) else widest)
+}
+
 test "a mistake in the blend is refused" {
   expect refusal(`"share_percent": 75`, `"share_percent": 74.99`)
     == `"lots": the shares have to add up to 100`
@@ -40,7 +70,7 @@ const roomy_mill: Str = """
     \{"max_breaks_percent":2, "rope":\{"grams_per_m":2, "unevenness_percent":2, "sample_m":2},
     "lots":[\{"name":"a", "share_percent":100, "microns":25, "stretch_percent":2, "lengths_mm":[2]}],
     "passes":[\{"gap_mm":90, "ratio":1, "ropes":1, "machine":\{"name":"b", "capacity":64,
-    "min_gap_mm":20, "max_gap_mm":1000, "max_ratio":200, "hold_mm":2}}]}
+    "min_gap_mm":20, "max_gap_mm":1000, "max_ratio":200, "hold_mm":2, "notch_mm":5}}]}
     """
 
 // Whether the file is accepted with this value in place of the one that `name` has.
@@ -71,6 +101,14 @@ test "each number is accepted at both ends of the range in README.md, and not be
   )
   expect accepts(name, lowest) and accepts(name, highest)
   expect not accepts(name, under) and not accepts(name, over)
+}
+
+test "notch_mm is a whole number from 1 to 1,000" {
+  notch_mm = each("0", "-10", "1001", "2.5", "1e30", `"10"`, "null", "[10]")
+  expect refusal(`"min_gap_mm": 80`, `"min_gap_mm": 180, "notch_mm": ` + notch_mm)
+    .starts_with(`"passes[2].machine.notch_mm": `)
+  expect refusal(`"min_gap_mm": 80`, "\"min_gap_mm\": 180, \"notch_mm\": {each(1, 1000)}")
+    == "accepted"
 }
 
 test "a limit isn't rounded as it's read, and nothing that is needed may be empty" {

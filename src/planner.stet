@@ -39,14 +39,14 @@ fn Usable.new(sample: Sample) -> Usable {
   }
 }
 
-// The highest ratios may break fibers even at the widest gaps, and the lost pieces make the yarn
+// The highest ratios may break fibers even at the widest notches, and the lost pieces make the yarn
 // lighter still. That run can be slow, so it's only made if the target isn't reached without it.
 fn reach_of(mill: Mill, sample: Sample, fed_tex: F64, target: Tex) -> Reach {
   unbroken = Reach(mill.passes, fed_tex, fed_tex)
   if unbroken.fewest_ropes(mill.passes, target) is not none { return unbroken }
 
   lightest = mill.passes.map(pass => {
-    Pass { ..pass, gap_mm: pass.machine.max_gap_mm, ratio: pass.machine.max_ratio, ropes: 1 }
+    Pass { ..pass, gap_mm: pass.machine.widest_notch(), ratio: pass.machine.max_ratio, ropes: 1 }
   })
 
   // The sample doesn't have to suit a yarn that wasn't ordered.

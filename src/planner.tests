@@ -1,4 +1,6 @@
-import ./helpers { fixed_pass, is_exactly_nearest, pass_of, plain_mill, samples_of, small_mill }
+import ./helpers {
+  fixed_pass, is_exactly_nearest, notched, pass_of, plain_mill, samples_of, small_mill,
+}
 import ./mill { Percent, Ratio }
 
 fn run_for(mill: Mill, target: Tex) -> Run { plan(mill, samples_of(mill), target).trial.run }
@@ -84,6 +86,16 @@ test "the reach allows for the pieces of fibers that can't help breaking" {
   mill.passes = [fixed_pass(20, 3)]
   expect run_for(mill, 30) succeeds
   expect run_for(mill, 20) fails Refusal.out_of_reach(_, _)
+}
+
+test "the reach goes by the widest notch, and not by a wider gap that can't be set" {
+  var mill = plain_mill()
+  mill.max_breaks_percent = 100
+  mill.lots[0].lengths_mm = [20, 30]
+  mill.passes = [notched(fixed_pass(20, 3), 20, 40, 21)]
+  expect run_for(mill, 30) succeeds
+  mill.passes[0].machine.notch_mm = 20
+  expect run_for(mill, 30) fails Refusal.out_of_reach(_, _)
 }
 
 test "of the reasons for a refusal, the first that applies is given" {

@@ -40,7 +40,8 @@ fn thickens(before: [Pass], new: [Pass]) -> Bool {
 // No fiber breaks in a gap that clears the longest, and a wider one only makes clumps. Those would
 // hide what more ropes can do.
 fn Goal.widest_useful_gap(self, pass: Pass) -> Int {
-  @longest_mm.ceil().to_int_clamped(pass.machine.min_gap_mm, pass.machine.max_gap_mm)
+  machine = pass.machine
+  machine.round_up(@longest_mm.ceil().to_int_clamped(machine.min_gap_mm, machine.max_gap_mm))
 }
 
 fn Goal.with_gentle_gaps(self, take passes: Passes, ropes: [RopeCount]) -> Passes {
@@ -80,7 +81,8 @@ fn Goal.with_matching_gaps(self, before: [Pass], new: Passes?) -> List<Passes> {
   var matched: Passes = copy unmatched
   for index, edit pass in matched {
     if pass.ratio == before[index].ratio { continue }
-    pass.gap_mm = min(search.matching_gap(before[index], F64(pass.ratio)), @widest_useful_gap(pass))
+    matching = search.matching_gap(before[index], F64(pass.ratio))
+    pass.gap_mm = min(pass.machine.round_up(matching), @widest_useful_gap(pass))
   }
 
   [unmatched, matched]

@@ -21,8 +21,11 @@ fn plan_of(passes: [Pass]) -> Plan {
   passes.map(pass => Setting { gap_mm: pass.gap_mm, ropes: pass.ropes })
 }
 
-fn nearest_gap(pass: Pass, gap_mm: Int) -> Int {
-  gap_mm.clamp(pass.machine.min_gap_mm, pass.machine.max_gap_mm)
+// A change is rounded away from the present gap, so that it gets to the next notch however far off
+// that is.
+fn moved_gap(pass: Pass, change_mm: Int) -> Int {
+  gap_mm = pass.gap_mm + change_mm
+  if change_mm < 0 { pass.machine.round_down(gap_mm) } else { pass.machine.round_up(gap_mm) }
 }
 
 // The widest gap and the lowest ratio break the fewest fibers.
@@ -30,9 +33,9 @@ fn gentlest(pass: Pass) -> Setting {
   claim terminates
   claim advice.adjust(pass, result) is not none
 
-  var setting = Setting { gap_mm: pass.machine.max_gap_mm, ropes: 1 }
+  var setting = Setting { gap_mm: pass.machine.widest_notch(), ropes: 1 }
   while advice.adjust(pass, setting) is none {
-    invariant setting.gap_mm == pass.machine.max_gap_mm and 1 <= setting.ropes <= pass.ropes
+    invariant setting.gap_mm == pass.machine.widest_notch() and 1 <= setting.ropes <= pass.ropes
     decreases pass.ropes - setting.ropes
 
     setting.ropes += 1
@@ -45,10 +48,10 @@ fn gentlest(pass: Pass) -> Setting {
 // with them alike also keeps one pass from using up the whole limit.
 pub fn with_like_gaps(passes: [Pass]) -> List<Plan> {
   low = passes.map(pass => Int(pass.machine.min_gap_mm)).min() else panic("there is a pass")
-  high = passes.map(pass => Int(pass.machine.max_gap_mm)).max() else panic("there is a pass")
+  high = passes.map(pass => Int(pass.machine.widest_notch())).max() else panic("there is a pass")
   List.filled_by(start_gap_count, rung => {
     gap_mm = low + (high - low) * rung / (start_gap_count - 1)
-    passes.map(pass => Setting { gap_mm: nearest_gap(pass, gap_mm), ropes: pass.ropes })
+    passes.map(pass => Setting { gap_mm: pass.machine.round_up(gap_mm), ropes: pass.ropes })
   })
 }
 
@@ -62,10 +65,7 @@ type Move = all_gaps | gap(Int) | ropes(Int)
 pub fn with_gaps_moved(passes: [Pass], from: Int, to: Int) -> List<Plan> {
   gap_changes_mm.map(change => {
     var plan = plan_of(passes)
-    for index in from..to {
-      plan[index].gap_mm = nearest_gap(passes[index], plan[index].gap_mm + change)
-    }
-
+    for index in from..to { plan[index].gap_mm = moved_gap(passes[index], change) }
     plan
   })
 }
@@ -90,7 +90,7 @@ fn with_other_ropes(passes: [Pass], index: Int) -> List<Plan> {
   for ropes in 1..=pass.machine.capacity {
     if ropes == pass.ropes { continue }
     new_ratio = F64(pass.ratio) * F64(ropes) / F64(pass.ropes)
-    for gap_mm in [Int(pass.gap_mm), matching_gap(pass, new_ratio)] {
+    for gap_mm in [pass.gap_mm, pass.machine.round_up(matching_gap(pass, new_ratio))] {
       var plan = plan_of(passes)
       plan[index] = Setting { gap_mm, ropes }
       plans.push(plan)

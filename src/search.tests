@@ -1,4 +1,4 @@
-import ./helpers { pass_of, small_mill }
+import ./helpers { notched, pass_of, small_mill }
 import ./mill { CardedRope, Machine, Percent }
 
 fn search_in(mill: Mill) -> Search { search(mill, Sample(mill, 0), Sample(mill, 1)) }
@@ -73,6 +73,7 @@ test "the gentlest setting has the widest gap, and the fewest ropes that the rat
   expect gentlest(pass_of(60, 8, 4)) == Setting { gap_mm: 100, ropes: 1 }
   expect gentlest(pass_of(60, 1.5, 4)) == Setting { gap_mm: 100, ropes: 3 }
   expect gentlest(pass_of(60, 1, 4)) == Setting { gap_mm: 100, ropes: 4 }
+  expect gentlest(notched(pass_of(92, 8, 4), 92, 125, 10)) == Setting { gap_mm: 122, ropes: 1 }
 }
 
 test "nothing is recommended if every setting breaks too much" {
@@ -178,6 +179,13 @@ test "the search starts from both ends of every machine's range, and moves each 
   for (move, gaps) in [(Move.gap(0), (64, 90)), (:gap(1), (60, 70)), (:all_gaps, (59, 89))] {
     expect neighbors(passes, move).any(plan => (plan[0].gap_mm, plan[1].gap_mm) == gaps)
   }
+}
+
+test "a gap moves to the next notch, however far off that is" {
+  passes = [notched(pass_of(90, 4, 2), 20, 200, 70), notched(pass_of(92, 4, 2), 82, 125, 10)]
+  expect Set.of(neighbors(passes, :gap(0)).map(plan => plan[0].gap_mm)) == Set.of([20, 160])
+  expect Set.of(neighbors(passes, :gap(1)).map(plan => plan[1].gap_mm))
+    == Set.of([82, 102, 112, 122])
 }
 
 type AnyGap = Int where 40 <= it <= 100
