@@ -13,6 +13,7 @@ const weak_fiber_stretch = 0.3
 
 const start_gap_count = 8
 const gap_changes_mm = [-32, -16, -8, -4, -2, -1, 1, 2, 4, 8, 16, 32]
+const stride_mm = 32
 
 // A setting for each pass.
 pub type Plan = List<Setting>
@@ -62,8 +63,17 @@ fn starts(passes: [Pass]) -> List<Plan> {
 // A kind of change, to one pass by its index or to all of them.
 type Move = all_gaps | gap(Int) | ropes(Int)
 
+// The starts can miss the few notches that suit the fibers, and the wider ones all make much the
+// same yarn, so small changes don't lead there. These reach every narrower notch, or one within a
+// stride.
+fn strides_down(passes: [Pass]) -> List<Int> {
+  notched = passes.filter(pass => pass.machine.notch_mm > 1)
+  room_mm = notched.map(pass => pass.gap_mm - pass.machine.min_gap_mm).max() else 0
+  List.filled_by(room_mm.ceil_div(stride_mm), count => -(count + 1) * stride_mm)
+}
+
 pub fn with_gaps_moved(passes: [Pass], from: Int, to: Int) -> List<Plan> {
-  gap_changes_mm.map(change => {
+  (gap_changes_mm[..] + strides_down(passes[from..to])).map(change => {
     var plan = plan_of(passes)
     for index in from..to { plan[index].gap_mm = moved_gap(passes[index], change) }
     plan

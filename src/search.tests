@@ -1,5 +1,5 @@
-import ./helpers { notched, pass_of, small_mill }
-import ./mill { CardedRope, Machine, Percent }
+import ./helpers { fixed_pass, notched, pass_of, samples_of, small_mill }
+import ./mill { CardedRope, Machine, NotchMm, Percent }
 
 fn search_in(mill: Mill) -> Search { search(mill, Sample(mill, 0), Sample(mill, 1)) }
 
@@ -179,6 +179,33 @@ test "the search starts from both ends of every machine's range, and moves each 
   for (move, gaps) in [(Move.gap(0), (64, 90)), (:gap(1), (60, 70)), (:all_gaps, (59, 89))] {
     expect neighbors(passes, move).any(plan => (plan[0].gap_mm, plan[1].gap_mm) == gaps)
   }
+}
+
+test "the best notch is found from a wide gap, where the next ones are no better" {
+  set_time_limit(120s)
+  notch_mm: NotchMm = each(40, 60, 100, 490)
+  var mill = small_mill()
+  mill.rope = CardedRope { grams_per_m: 0.05, sample_m: 8 }
+  mill.passes = [notched(Pass { ..fixed_pass(20, 2), ratio: 2 }, 20, 1000, notch_mm)]
+  mill.passes[0].gap_mm = mill.passes[0].machine.widest_notch()
+  found = best_for(mill)
+  for gap_mm in 20..=1000 by notch_mm {
+    other = advice.approve(mill, samples_of(mill), [Setting { gap_mm, ropes: 1 }]) else continue
+    expect verdict_on(
+      [cv_of(found.run), cv_of(found.check)],
+      [cv_of(other.run), cv_of(other.check)],
+    ) != :clear_gain
+  }
+}
+
+test "every narrower notch is tried if they're far apart, and no more gaps if there are none" {
+  notch_mm: NotchMm = each(32, 33, 100, 979)
+  var pass = notched(fixed_pass(21, 4), 21, 1000, notch_mm)
+  pass.gap_mm = pass.machine.widest_notch()
+  passes = [pass, pass_of(100, 4, 2)]
+  tried = neighbors(passes, each(Move.gap(0), :all_gaps)).map(plan => plan[0].gap_mm)
+  for gap_mm in 21..pass.gap_mm by notch_mm { expect tried.has(gap_mm) }
+  expect neighbors(passes, :gap(1)).size == 12
 }
 
 test "a gap moves to the next notch, however far off that is" {
