@@ -1,7 +1,7 @@
 import ./helpers {
   fixed_pass, is_exactly_nearest, notched, pass_of, plain_mill, samples_of, small_mill,
 }
-import ./mill { Percent, Ratio }
+import ./mill { CardedRope, Percent, Ratio }
 
 fn run_for(mill: Mill, target: Tex) -> Run { plan(mill, samples_of(mill), target).trial.run }
 
@@ -30,6 +30,16 @@ test "the drawing moves to the machine that holds its fibers" {
   mill.passes[1 - firm].machine.hold_mm = 5
   mill.passes[1 - firm].ratio = 3.33
   expect run_for(mill, 30).stages[firm].pass.ratio > 2.8
+}
+
+test "more ropes are found for a pass whose next notch is too far off to draw them" {
+  var mill = plain_mill()
+  mill.max_breaks_percent = 0
+  mill.rope = CardedRope { grams_per_m: 0.1, unevenness_percent: 30, sample_m: 12 }
+  mill.passes = [fixed_pass(90, 8), notched(pass_of(60, 1, 1), 60, 500, 400)]
+  mill.passes[1].machine.hold_mm = 5
+  last = run_for(mill, 60).yarn().pass
+  expect last.gap_mm == 60 and last.ropes >= 3
 }
 
 test "the only way to share the drawing that keeps to the limit is found" {

@@ -88,15 +88,33 @@ fn Goal.with_matching_gaps(self, before: [Pass], new: Passes?) -> List<Passes> {
   [unmatched, matched]
 }
 
-// The pass's ratio follows its ropes, and the other passes make up what it can't.
+// The drawer's ratio follows the ropes at `index`, and the other passes make up what it can't.
+fn Goal.with_ropes_drawn_by(
+  self,
+  passes: Passes,
+  index: Int,
+  ropes: RopeCount,
+  drawer: Int,
+) -> List<Passes> {
+  var changed: Passes = copy passes, wanted = ratios_of(passes)
+  changed[index].ropes = ropes
+  wanted[drawer] *= F64(ropes) / F64(passes[index].ropes)
+  @with_matching_gaps(passes, @share_out(changed, wanted))
+}
+
+// A pass draws its own ropes. But a higher ratio may cost it a whole notch, so if it has notches,
+// each of the other passes is tried for that too.
 fn Goal.with_other_ropes(self, passes: Passes, index: Int) -> List<Passes> {
   var settings = List<Passes>()
   for ropes in 1..=passes[index].machine.capacity {
     if ropes == passes[index].ropes { continue }
-    var changed: Passes = copy passes, wanted = ratios_of(passes)
-    changed[index].ropes = ropes
-    wanted[index] *= F64(ropes) / F64(passes[index].ropes)
-    settings.append(@with_matching_gaps(passes, @share_out(changed, wanted)))
+    settings.append(@with_ropes_drawn_by(passes, index, ropes, drawer: index))
+    if passes[index].machine.notch_mm == 1 { continue }
+    for drawer in 0..passes.size {
+      if drawer == index { continue }
+      drawn_elsewhere = @with_ropes_drawn_by(passes, index, ropes, drawer)
+      settings.append(drawn_elsewhere.filter(setting => not thickens(passes, setting)))
+    }
   }
 
   settings

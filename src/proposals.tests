@@ -1,4 +1,4 @@
-import ./helpers { fixed_pass, is_exactly_nearest, pass_of, plain_mill }
+import ./helpers { fixed_pass, is_exactly_nearest, notched, pass_of, plain_mill }
 
 fn goal_for(passes: [Pass], target: Tex) -> Goal {
   Goal { target, reach: Reach(passes, 100.0, 100.0), fed_tex: 100.0, longest_mm: 90.0 }
@@ -27,6 +27,21 @@ test "another pass draws the ropes that are too many for their own, if there is 
 test "a gap that follows a higher ratio opens no further than the longest fiber" {
   passes: Passes = [pass_of(40, 1, 1)]
   expect goal_for(passes, 100).neighbors(passes, :ropes(0)).has([pass_of(90, 4, 4)])
+}
+
+test "a gap that follows a higher ratio opens to the first notch that clears the longest fiber" {
+  passes: Passes = [notched(pass_of(40, 1, 1), 40, 200, 45)]
+  expect goal_for(passes, 100).neighbors(passes, :ropes(0)).any(setting => setting[0].gap_mm == 130)
+  expect goal_for(passes, 100).neighbors(passes, :ropes(0)).all(setting => setting[0].gap_mm <= 130)
+}
+
+test "a pass with notches may leave the drawing of more ropes to another" {
+  notch_mm = each(1, 60)
+  passes: Passes = [pass_of(90, 2, 1), notched(pass_of(40, 2, 1), 40, 100, notch_mm)]
+  is_left = goal_for(passes, 25)
+    .neighbors(passes, :ropes(1))
+    .any(setting => setting[1].ropes == 3 and ratios_of(setting) == [6.0, 2.0])
+  expect is_left == (notch_mm == 60)
 }
 
 test "all of the drawing can move to a pass, or away from it" {
