@@ -1,7 +1,7 @@
 // Decides what may be recommended. The search only proposes settings, and can't make an Advice.
 import parallel
 import ./line { Run, Sample }
-import ./mill { Mill, Pass, Passes, Percent, Ratio }
+import ./mill { Mill, Pass, Passes, Percent, Ratio, is_notch }
 
 // What a recommendation may change in one pass.
 pub data Setting { gap_mm: Int, ropes: Int }
@@ -18,7 +18,7 @@ pub fn adjust(pass: Pass, setting: Setting) -> Pass? {
 
   // No setting is passed over if the machine can take it, and the ratio that it calls for.
   claim if 1 <= setting.ropes <= pass.machine.capacity
-      and pass.machine.has_notch_at(setting.gap_mm)
+      and is_notch(setting.gap_mm, pass.machine)
       and 100 * pass.ropes
         <= pass.ratio.units * setting.ropes
         <= pass.machine.max_ratio.units * pass.ropes {
@@ -40,6 +40,7 @@ pub spec fn can_replace(new: Pass, now: Pass) -> Bool {
   new.machine == now.machine
     and 1 <= new.ropes <= now.machine.capacity
     and now.machine.min_gap_mm <= new.gap_mm <= now.machine.max_gap_mm
+    and is_notch(new.gap_mm, now.machine)
     and 100 <= new.ratio.units <= now.machine.max_ratio.units
     and 200 * (new.ropes * now.ratio.units - now.ropes * new.ratio.units).abs()
       <= now.ropes * new.ratio.units

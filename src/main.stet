@@ -8,7 +8,7 @@ import ./carding
 import ./chart
 import ./fleece
 import ./line { Sample }
-import ./mill { Mill }
+import ./mill { Mill, is_notch }
 import ./order { fills_order }
 import ./planner
 import ./report
@@ -70,6 +70,12 @@ data NewMill { file: cli.File, text: Text }
 // The report on a setting that a search chose.
 data Choice { text: Text, passes: List<mill.Pass> }
 
+// The operator is never handed a gap that the pin can't be set to.
+spec fn Choice.is_on_notches(self, entered: Mill) -> Bool {
+  @passes.size == entered.passes.size
+    and every index, pass in @passes { is_notch(pass.gap_mm, entered.passes[index].machine) }
+}
+
 fn read_source(file: cli.FileOrDash) -> List<u8> { io.reader_or_stdin(file.path()).read_all() }
 
 fn parse_mill(source: [u8], seed: Int?) -> Mill {
@@ -127,6 +133,8 @@ fn recommend(entered: Mill) -> Choice {
     last report.recommendation returned text and result.text == text
   }
 
+  claim if succeeds { result.is_on_notches(entered) }
+
   sample = Sample(entered)
   now = line.run(sample, entered.passes)
   announce_search()
@@ -161,6 +169,8 @@ fn plan_order(entered: Mill, ordered: Order) -> Choice {
       and found.target == ordered.tex
       and amounts == fleece.weigh_out(kg, entered.lots, found.trial.run.weights())
   }
+
+  claim if succeeds { result.is_on_notches(entered) }
 
   samples = [Sample(entered, 0), Sample(entered, 1)]
   announce_search()

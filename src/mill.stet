@@ -49,22 +49,40 @@ pub data Machine {
   hold_mm: HoldMm = 40,
 } where min_gap_mm <= max_gap_mm, "min_gap_mm is above max_gap_mm"
 
+// The gap is a whole number of notches above the narrowest, and doesn't pass the widest gap.
+pub spec fn is_notch(gap_mm: Int, machine: Machine) -> Bool {
+  count = (gap_mm - machine.min_gap_mm) / machine.notch_mm
+  count >= 0
+    and gap_mm == machine.min_gap_mm + count * machine.notch_mm
+    and gap_mm <= machine.max_gap_mm
+}
+
 pub fn Machine.has_notch_at(self, gap_mm: Int) -> Bool {
+  claim result == is_notch(gap_mm, self)
+
   @min_gap_mm <= gap_mm <= @max_gap_mm and (gap_mm - @min_gap_mm) % @notch_mm == 0
 }
 
 // The widest notch that is no wider than this gap, or else the narrowest of all.
 pub fn Machine.round_down(self, gap_mm: Int) -> GapMm {
+  claim is_notch(result, self)
+
   above_min = gap_mm.clamp(@min_gap_mm, @max_gap_mm) - @min_gap_mm
   @min_gap_mm + above_min / @notch_mm * @notch_mm
 }
 
 // The narrowest notch that is no narrower than this gap, or else the widest of all.
 pub fn Machine.round_up(self, gap_mm: Int) -> GapMm {
+  claim is_notch(result, self)
+
   @round_down(min(gap_mm, @max_gap_mm) + @notch_mm - 1)
 }
 
-pub fn Machine.widest_notch(self) -> GapMm { @round_down(@max_gap_mm) }
+pub fn Machine.widest_notch(self) -> GapMm {
+  claim is_notch(result, self) and result + @notch_mm > @max_gap_mm
+
+  @round_down(@max_gap_mm)
+}
 
 // One trip through a machine. A setting that the machine can't take is not a Pass.
 pub data Pass { gap_mm: GapMm, ratio: Ratio, ropes: RopeCount, machine: Machine }

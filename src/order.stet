@@ -3,7 +3,7 @@ import parallel
 import ./advice { is_run_of }
 import ./aim { Tex }
 import ./line { Run, Sample }
-import ./mill { Mill, Pass, Passes }
+import ./mill { Mill, Pass, Passes, is_notch }
 
 // A finer yarn can't be spun.
 pub const least_fibers_across = 40.0
@@ -70,6 +70,7 @@ spec fn fits(new: Pass, now: Pass) -> Bool {
   new.machine == now.machine
     and 1 <= new.ropes <= now.machine.capacity
     and now.machine.min_gap_mm <= new.gap_mm <= now.machine.max_gap_mm
+    and is_notch(new.gap_mm, now.machine)
     and 100 <= new.ratio.units <= now.machine.max_ratio.units
 }
 
