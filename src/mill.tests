@@ -70,7 +70,7 @@ const roomy_mill: Str = """
     \{"max_breaks_percent":2, "rope":\{"grams_per_m":2, "unevenness_percent":2, "sample_m":2},
     "lots":[\{"name":"a", "share_percent":100, "microns":25, "stretch_percent":2, "lengths_mm":[2]}],
     "passes":[\{"gap_mm":90, "ratio":1, "ropes":1, "machine":\{"name":"b", "capacity":64,
-    "min_gap_mm":20, "max_gap_mm":1000, "max_ratio":200, "hold_mm":2, "notch_mm":5}}]}
+    "min_gap_mm":20, "max_gap_mm":1000, "max_ratio":200, "hold_mm":2}}]}
     """
 
 // Whether the file is accepted with this value in place of the one that `name` has.
@@ -104,7 +104,7 @@ test "each number is accepted at both ends of the range in README.md, and not be
 }
 
 test "notch_mm is a whole number from 1 to 1,000" {
-  notch_mm = each("0", "-10", "1001", "2.5", "1e30", `"10"`, "null", "[10]")
+  notch_mm = each("0", "-10", "1001", "2.5", "10.0", "1e30", `"10"`, "null", "[10]")
   expect refusal(`"min_gap_mm": 80`, `"min_gap_mm": 180, "notch_mm": ` + notch_mm)
     .starts_with(`"passes[2].machine.notch_mm": `)
   expect refusal(`"min_gap_mm": 80`, "\"min_gap_mm\": 180, \"notch_mm\": {each(1, 1000)}")
@@ -136,4 +136,11 @@ test "a rewritten file has the new seed and setting, and all else as it was ente
     .replace(`"gap_mm":90, "ratio":1, "ropes":1`, `"gap_mm":75, "ratio":2.5, "ropes":3`)
     .replace("}}]}", `}}], "seed":-7}`)
   expect written.words().list().join("") == expected.words().list().join("")
+}
+
+test "a rewritten file keeps notch_mm as it was entered" {
+  notch_mm = each("1", "10")
+  source = roomy_mill.replace(`"hold_mm":2`, `"notch_mm":` + notch_mm)
+  written = rewrite(source, 1, [Pass { ..parse(source).passes[0], gap_mm: 70 }])
+  expect written.contains("\"notch_mm\": {notch_mm}\n")
 }
