@@ -680,3 +680,48 @@ test "a gap that isn't a notch, or a notch_mm that can't be, is refused by every
       == refused(`"passes[0].machine.notch_mm": must be a whole number`)
   })
 }
+
+// These are what the program printed before it knew of notches.
+test "a mill without notch_mm, or with 1, gets the answers that it always did" with scenarios {
+  input = json.encode(small_mill()).replace(`"notch_mm":1,`, each("", `"notch_mm":1,`))
+  with_mill(small_mill(), () => {
+    expect run_command("recommend -", input: input).stdout.lines()[..5] == [
+      "Recommended setting (90 settings tried, with a breakage limit of 5%)",
+      "",
+      "Pass      Gap mm   Ropes   Ratio",
+      "1 frame  90 → 92  keep 2  keep 4",
+      "2 frame  90 → 74  keep 2  keep 4",
+    ]
+
+    expect run_command("order - --tex 30 --kg 1 --card", input: input).stdout.lines()[1..3]
+      == ["1 frame: gap 65 mm, ropes 2, ratio 3.28", "2 frame: gap 57 mm, ropes 2, ratio 1.96"]
+  })
+}
+
+type NotchGap = Int where 40 <= it <= 100
+type NearNotch = Int where 1 <= it <= 70
+
+test "whatever the notches, both searches find a setting, and its gaps are among them" (
+  narrowest: [NotchGap; 2],
+  notch_mm: [NearNotch; 2],
+) {
+  set_time_limit(120s)
+  var entered = plain_mill()
+  entered.max_breaks_percent = 100
+  entered.rope = mill.CardedRope { grams_per_m: 0.04, unevenness_percent: 0, sample_m: 4 }
+  entered.lots[0].lengths_mm = [30, 45, 60]
+  entered.passes = [0, 1].map(index => {
+    notched(fixed_pass(narrowest[index], 4), narrowest[index], 110, notch_mm[index])
+  })
+
+  entered.passes[1].machine.capacity = 2
+  ordered = Order { tex: 35, kg: 1, card: true, save: none }
+  for choice in [recommend(entered), plan_order(entered, ordered)] {
+    for index, pass in choice.passes {
+      expect List
+        .filled_by(71, count => narrowest[index] + count * notch_mm[index])
+        .has(pass.gap_mm)
+      expect pass.gap_mm <= 110
+    }
+  }
+}
