@@ -77,7 +77,12 @@ have two decimal places, except for those marked whole.
 | | `ratio` | the fast pair's speed over the slow pair's | 1–200 | |
 | | `ropes` | how many are fed side by side | whole, 1–64 | |
 | a pass's `machine` | `name`, `capacity`, `min_gap_mm`, `max_gap_mm`, `max_ratio` | what it can be set to | as for a pass | |
+| | `notch_mm` | how far apart the notches for its gap are | whole, 1–1,000 | 1 |
 | | `hold_mm` | how far fast fibers slide past a floating one before it goes along | whole, 1–10,000 | 40 |
+
+A machine's notches are at `min_gap_mm`, and at each `notch_mm` above that, without passing `max_gap_mm`.
+So 92 to 125 with a `notch_mm` of 10 has notches at 92, 102, 112 and 122. A pass's `gap_mm` has to be one
+of them, and `recommend` and `order` give no other gap.
 
 To fit in memory, a sample may have up to 10 million fibers (1 GB to simulate, and about that for each
 core to recommend or order), and a pass may deliver up to 100 km. The pieces of broken fibers come on top of
@@ -117,6 +122,9 @@ Proved for every run that finishes:
 - **Your machines.** A recommended gap, ratio and rope count are within your machine's limits, and each
   pass's ropes over its ratio, which sets the weight, stays within half a percent of yours. The
   weight of the yarn itself is only tested.
+- **Notches.** Every gap that `recommend` or `order` chooses is one of the notches of the machine that
+  you entered. That they choose a good notch is only tested. So is that a mill without notches gets the
+  answers that it did before there were any.
 - **A recommendation's search.** When it compares a setting with its best so far, it switches only if
   the yarn's CV is lower by over a two-hundredth, and is lower on the second sample too. It's only
   tested that it starts from your own setting, if that keeps to the limit on both samples, and that it
