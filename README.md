@@ -115,27 +115,28 @@ Proved for every run that finishes:
   unless it's fed such a fiber. Where along a fiber it breaks is only tested.
 - **Ropes.** A pass combines a whole number of ropes, from one up to its machine's capacity. Each fiber
   keeps its place in one of them, and is otherwise unchanged.
-- **The limit.** A setting is only recommended after it has kept to your breakage limit on the sample
-  that `simulate` follows, and on a second one. A pass's breakage is never rounded down. It leaves out
-  the fibers that are still inside, and counting those is only tested. So is that the second sample's
-  fibers differ from the first's. Other fibers, or a real mill, may break more.
-- **Your machines.** A recommended gap, ratio and rope count are within your machine's limits, and each
-  pass's ropes over its ratio, which sets the weight, stays within half a percent of yours. The
-  weight of the yarn itself is only tested.
-- **Notches.** Every gap that `recommend` or `order` chooses is one of the notches of the machine that
-  you entered. That they choose a good notch is only tested. So is that a mill without notches gets the
-  answers that it did before there were any.
-- **A recommendation's search.** When it compares a setting with its best so far, it switches only if
-  the yarn's CV is lower by over a two-hundredth, and is lower on the second sample too. It's only
-  tested that it starts from your own setting, if that keeps to the limit on both samples, and that it
-  finds a good one, or any at all. It tries a hundred or two, and may miss the very best.
-- **An order's setting.** It's within your machines' limits. On the sample that `simulate` follows, and
-  on a second one, it keeps to your breakage limit, and its yarn measures within 2% of the ordered
-  weight and at least 40 fibers across. The measuring is only tested. So are how near the ratios aim,
-  that the setting is an even one, and that an order is only refused for the reason given. The search
-  changes one thing at a time, and may miss the best setting.
+- **The limit.** Before a setting is recommended or put on a card, it's checked against your breakage
+  limit on two samples: the one that `simulate` follows, and a second. A pass's breakage is never
+  rounded down. Other fibers, or a real mill, may break more.
+- **Your machines.** Every gap, ratio and rope count that `recommend` or `order` chooses is within the
+  limits of the machine that you entered, and every gap is one of its notches. An order's gaps and ropes
+  are checked for that on every run.
+- **A recommendation's weight.** Each pass's ropes over its ratio stays within half a percent of yours.
+  The weight of the yarn itself is only tested, and it does change if short waste does.
+- **A recommendation's search.** It leaves its best setting so far only for one whose CV is lower by
+  over half a percent of that CV, and is lower on the second sample too. It's only tested that it starts
+  from your own setting, where that keeps to the limit.
+- **An order's yarn.** Before a setting is put on a card, its yarn is checked on both samples. It's
+  within 2% of the ordered weight, and at least 40 fibers across. Measuring the yarn is only tested, and
+  so is how near the ratios aim.
 - **An order's fleece.** The lots on the card add up to enough for the order, at the first sample's
-  losses. Weighing that sample's yarn and losses is only tested.
+  losses. Weighing that sample's yarn and losses is only tested. So is that the card asks for no more
+  than it should.
+
+**Neither search is proved to find an even yarn,** or to find a setting whenever there is one. Each
+changes one thing at a time, and can stop well short: [REVIEWS.md](REVIEWS.md) has a recommendation and
+an order whose CV is about 1.4 times what the same machines can make. Running `recommend` again on the
+mill that it saved can help.
 
 The proofs begin once the file has been read, and stop where a run is handed over to be printed.
 
@@ -148,6 +149,10 @@ Checked at run time: the ranges in the file, and arithmetic and indexes.
 Also only tested:
 - How fibers move. On small ropes, a pass gives exactly what a slow, plain version of it does. Both
   follow the same model, so that says nothing about a real mill.
+- That the second sample's fibers differ from the first's.
+- The count of fibers that are still inside, which a pass's breakage leaves out.
+- That a search is only refused for the reason given.
+- That a mill without notches gets the answers that it did before there were any.
 - Reading the file, the blend, the fibers' strengths and the evenness figures.
 - That each figure is printed under its own heading, the charts, the card, the CSV, the messages and the
   exit codes.
