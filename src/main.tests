@@ -725,3 +725,38 @@ test "whatever the notches, both searches find a setting, and its gaps are among
     }
   }
 }
+
+// The present setting needs 8 m of rope.
+fn wide_mill(sample_m: mill.SampleM) -> Mill {
+  var entered = frame_mill()
+  entered.rope = mill.CardedRope { grams_per_m: 1, unevenness_percent: 10, sample_m }
+  entered.lots[0].lengths_mm = [50, 70, 90]
+  entered.passes = [notched(mill.Pass { ..fixed_pass(990, 4), ratio: 2 }, 90, 990, 300)]
+  entered.passes[0].machine.capacity = 2
+  entered.passes[0].ropes = 2
+  entered
+}
+
+test "an order is filled though the sample is too short for the present setting" with scenarios {
+  set_time_limit(120s)
+  with_mill(wide_mill(7), () => {
+    expect run_command("simulate mill.json")
+      == refused("pass 1 gets 7.0 m of rope and needs 8.0 m, so raise sample_m")
+    expect run_command("order mill.json --tex 500 --kg 10 --card") == printed([
+      "Order: 10 kg of 500 tex",
+      "1 frame: gap 90 mm, ropes 2, ratio 4",
+      "Weigh out 10.1 kg of carded fleece:",
+      "white: 10.1 kg",
+    ])
+  })
+}
+
+test "an order is refused if the sample is too short for every setting" with scenarios {
+  var entered = wide_mill(3)
+  entered.passes[0].machine.min_gap_mm = 990
+  with_mill(entered, () => {
+    expect run_command("order mill.json --tex 500 --kg 10 --card") == refused(
+      "a setting couldn't be tried: pass 1 gets 3.0 m of rope and needs 4.0 m, so raise sample_m"
+    )
+  })
+}
