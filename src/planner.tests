@@ -157,3 +157,44 @@ test "a plan keeps to the limit and the weight on both samples, with the nearest
     expect 0.98 <= run.yarn().evenness.mean_tex / F64(target) <= 1.02
   }
 }
+
+type FarNotch = Int where 0 <= it <= 3
+type FewRopes = Int where 1 <= it <= 4
+type LowRatio = Ratio where it <= 8
+data Present { notch: FarNotch, ropes: FewRopes, ratio: LowRatio }
+
+// The sample is long enough for any ropes at the first notch, and for few or none at the others.
+test "whatever the present setting, an order that the machines can make is filled" (
+  first: Present,
+  second: Present?,
+) {
+  set_time_limit(120s)
+  var mill = plain_mill()
+  mill.rope.sample_m = 3
+  mill.passes = [first, second].filter_map(given => given).map(given => {
+    var pass = notched(pass_of(90, given.ratio, given.ropes), 90, 990, 300)
+    pass.gap_mm += 300 * given.notch
+    pass
+  })
+
+  expect run_for(mill, 50) succeeds
+}
+
+test "a sample is long enough for an order if it suits only a narrow gap, or early drawing" {
+  var mill = plain_mill()
+  mill.max_breaks_percent = 100
+  mill.passes =
+    each([notched(fixed_pass(1000, 8), 80, 1000, 920)], [fixed_pass(90, 8), fixed_pass(1000, 8)])
+
+  mill.rope = CardedRope { grams_per_m: 0.2, unevenness_percent: 0, sample_m: 2 }
+  expect run_for(mill, 80) succeeds
+}
+
+test "an order isn't refused for breakage if the sample is too short for the gap that cures it" {
+  var mill = plain_mill()
+  mill.passes = [notched(fixed_pass(40, 8), 40, 1000, 960)]
+  mill.rope.sample_m = 3
+  expect run_for(mill, 50) fails line.Stop.too_short(1, _, _)
+  mill.rope.sample_m = 20
+  expect run_for(mill, 50).passes()[0].gap_mm == 1000
+}
