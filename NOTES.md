@@ -17,6 +17,7 @@ None.
 9. Saving never overwrites a file.
 10. Every gap that I'm given is one of its machine's notches.
 11. A mill without `notch_mm`, or with 1, gets the same answers as it did before there were notches.
+12. An order doesn't need my present setting to run.
 
 ## Other rules that a user would notice
 - A recommendation scales a pass's ratio with its ropes. It keeps ropes over ratio even where short
@@ -30,8 +31,9 @@ None.
   when the last of the rope has been fed, and whatever hasn't passed the fast pair is still inside.
   Both are a fixed length, so their share shrinks as the sample grows.
 - Each rope that is fed to a pass has to be four times as long as the gap and as its longest fiber.
-  Otherwise the sample is refused, and so is a recommendation or an order that would have to skip
-  such a setting. An order doesn't need the present setting to run.
+  Otherwise the sample is refused, and so is a recommendation that would have to skip such a setting.
+- An order passes over a setting that the sample can't be followed through. If it finds no other, and
+  that goes for its gentlest setting too, the sample is refused and not the order.
 - Fibers vary in strength, from half of their lot's `stretch_percent` to one and a half times it.
 - A pass's breakage leaves out the fibers that are still inside, and is rounded up to 0.01%. A setting
   that is exactly on the limit is within it.

@@ -493,7 +493,7 @@ test "an order refuses a sample of the wrong size, or one that makes no yarn" wi
   with_mill(plain_mill(), () => {
     var entered = plain_mill()
     entered.rope.sample_m = 1
-    entered.passes[0].machine.min_gap_mm = 100
+    entered.passes = [fixed_pass(300, 8)]
     expect run_command(command, input: json.encode(entered)) == refused(
       "a setting couldn't be tried: pass 1 gets 1.0 m of rope and needs 1.2 m, so raise sample_m"
     )

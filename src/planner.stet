@@ -100,8 +100,9 @@ fn refusal(tried: [Tried], limit: Hundredths, target: Tex) -> Refusal {
 // How a setting did on the first sample, and its passes once they're corrected for its short waste.
 type Score { passes: Passes, cv_percent: F64, breaks_percent: Hundredths }
 
-fn score(mill: Mill, sample: Sample, passes: Passes, target: Tex) -> Score {
-  run = line.run(sample, passes)
+// Returns none if the sample can't be followed through these passes.
+fn score(mill: Mill, sample: Sample, passes: Passes, target: Tex) -> Score? {
+  run = line.run(sample, passes) catch line.Stop(_) { return none }
   Score {
     passes: aim.correct(fed_tex_of(mill, run.kept_share()), passes, target),
     cv_percent: cv_of(run),
@@ -127,21 +128,22 @@ spec fn Planner.has_same_job(self, other: Planner) -> Bool {
     and @goal.target == other.goal.target
 }
 
-// The setting that changes are made to: the best so far, or else the gentlest.
-fn Planner.leader(self) -> Tried {
+// The setting that changes are made to: the best so far, or else the gentlest of any that ran.
+fn Planner.leader(self) -> Tried? {
   if @best is some(best) { return Tried(best.trial.run, best.trial.check) }
-  @tried.min_by(one => one.most_breaks()) else panic("a start was tried")
+  @tried.min_by(one => one.most_breaks())
 }
 
 fn Planner.cv_to_beat(self) -> F64 {
   @best.map(best => cv_of(best.trial.run) * (1.0 - least_gain)) else F64.infinity()
 }
 
-// Tries a setting on both samples, and returns true if it's the new best.
+// Tries a setting on both samples, and returns true if it's the new best. One that can't be run is
+// passed over.
 fn Planner.try_out(edit self, passes: Passes) -> Bool {
   claim @has_same_job(old self)
 
-  trial = order.try_aimed(@mill, @samples, passes, @goal.target)
+  trial = order.try_aimed(@mill, @samples, passes, @goal.target) catch line.Stop(_) { return false }
   @tried.push(Tried(trial.run, trial.check))
   if cv_of(trial.run) >= @cv_to_beat() { return false }
   if @best is some(best) and cv_of(trial.check) >= cv_of(best.trial.check) { return false }
@@ -159,7 +161,9 @@ fn Planner.consider(edit self, settings: [Passes]) {
     if @seen.add(passes) { fresh.push(passes) }
   }
 
-  scores = parallel.map(fresh, passes => score(@mill, @samples[0], passes, @goal.target))
+  scores = parallel
+    .map(fresh, passes => score(@mill, @samples[0], passes, @goal.target))
+    .filter_map(found => found)
   limit = @mill.max_breaks_percent
   for scored in scores.sorted_by(scored => scored.cv_percent) {
     if scored.cv_percent >= @cv_to_beat() or scored.breaks_percent > limit { continue }
@@ -173,7 +177,7 @@ fn Planner.consider(edit self, settings: [Passes]) {
 fn Planner.make(edit self, move: Move) {
   claim @has_same_job(old self)
 
-  leader = @leader()
+  leader = @leader() else return
   goal = Goal { ..@goal, fed_tex: fed_tex_of(@mill, leader.kept_share) }
   @consider(goal.neighbors(leader.passes, move))
 }
@@ -183,13 +187,13 @@ fn Planner.make(edit self, move: Move) {
 fn Planner.improve(edit self) -> Bool {
   claim @has_same_job(old self)
 
-  before = @leader().passes
+  before = @leader()?.passes
   for index in reverse 0..@mill.passes.size {
     for move in [Move.ratio(index), :ropes(index), :gap(index)] { @make(move) }
   }
 
   @make(:all_gaps)
-  @leader().passes != before
+  @leader()?.passes != before
 }
 
 pub fn plan(mill: Mill, samples: [Sample; 2], target: Tex) -> Approved {
@@ -216,8 +220,16 @@ pub fn plan(mill: Mill, samples: [Sample; 2], target: Tex) -> Approved {
   if fibers_across < least_fibers_across { fail Refusal.too_fine(fibers_across) }
 
   var planner = Planner { mill, samples, goal }
-  planner.consider(goal.starts(mill, ropes))
+  starts = goal.starts(mill, ropes)
+  planner.consider(starts)
+  if planner.leader() is none { planner.consider(goal.starts_for_a_short_sample(starts[0])) }
   planner.make(:like_gaps)
   while planner.improve() {}
-  planner.best else fail refusal(planner.tried, mill.max_breaks_percent, target)
+  if planner.best is some(found) { return found }
+
+  // If even the gentlest start can't be run, it's the sample that is refused and not the order.
+  gentlest = order.try_aimed(mill, samples, starts[0], target)
+  planner.tried.push(Tried(gentlest.run, gentlest.check))
+  order.approve(mill, target, gentlest)
+    else fail refusal(planner.tried, mill.max_breaks_percent, target)
 }

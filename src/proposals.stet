@@ -8,8 +8,8 @@ import ./search
 // How a pass's part of the drawing is changed, from none of it to all that it can do.
 const drawing_changes = [0.0, 0.5, 0.85, 1.2, 2.0, 1e9]
 
-// A heavy rope between two passes is a short one, and a sample that is too short is refused. So
-// such a rope is only approached by this factor at a time, and for as long as that helps.
+// A heavy rope between two passes is a short one, which the sample may be too short for. So such a
+// rope is approached by this factor at a time, for as long as that helps.
 const most_thickening = 1.5
 
 // `fed_tex` is what short waste is expected to leave of one carded rope, and `longest_mm` is that
@@ -73,6 +73,13 @@ pub fn Goal.starts(self, mill: Mill, fewest_ropes: [RopeCount]) -> List<Passes> 
     .filter(start => not thickens(mill.passes, start))
   [@share_out(fewest, @gentlest_ratios(fewest)), @share_evenly(fewest)].filter_map(start => start)
     + with_present_ropes
+}
+
+// These ropes need least of the sample if they're drawn as early as can be, and in narrow gaps.
+pub fn Goal.starts_for_a_short_sample(self, passes: Passes) -> List<Passes> {
+  wanted = List.filled_by(passes.size, index => 1.0 + F64.pow(0.001, F64(index)))
+  drawn_early = @share_out(passes, wanted) else return []
+  @neighbors(drawn_early, :like_gaps)
 }
 
 // The new setting at the old gaps, and at the gaps where its ratios should break as much as before.
