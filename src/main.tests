@@ -760,3 +760,39 @@ test "an order is refused if the sample is too short for every setting" with sce
     )
   })
 }
+
+// It makes 264.6 tex, and a hundredth more on the spinner's ratio takes it over the limit.
+fn touchy_mill() -> Mill {
+  var entered = frame_mill()
+  entered.rope = mill.CardedRope { grams_per_m: 0.5 }
+  entered.lots = [
+    mill.Lot { ..entered.lots[0], microns: 30, stretch_percent: 45, lengths_mm: [78, 94, 95] },
+  ]
+  entered.passes = [
+    mill.Pass { ..fixed_pass(80, 1.5), ratio: 1.5 },
+    mill.Pass { ..fixed_pass(50, 3), ratio: 1.26 },
+  ]
+  entered.passes[1].machine.name = "spinner"
+  entered
+}
+
+test "the yarn that the present setting makes isn't refused for breakage" with scenarios {
+  set_time_limit(120s)
+  with_mill(touchy_mill(), () => {
+    expect run_command("order mill.json --tex 264 --kg 10 --card") == printed([
+      "Order: 10 kg of 264 tex",
+      "1 frame: gap 80 mm, ropes 1, ratio 1.5",
+      "2 spinner: gap 50 mm, ropes 1, ratio 1.26",
+      "Weigh out 10.1 kg of carded fleece:",
+      "white: 10.1 kg",
+    ])
+  })
+}
+
+test "a finer yarn than the present setting makes can still be refused for it" with scenarios {
+  set_time_limit(120s)
+  with_mill(touchy_mill(), () => {
+    result = run_command("order mill.json --tex 250 --kg 10 --card")
+    expect result.exit_code == 1 and result.stdout == "" and result.stderr.contains("breakage")
+  })
+}
