@@ -196,6 +196,15 @@ fn Planner.improve(edit self) -> Bool {
   @leader()?.passes != before
 }
 
+// The operator's own setting fills the order on both samples, and no ratio could come nearer.
+spec fn is_made_now(mill: Mill, samples: [Sample; 2], target: Tex) -> Bool {
+  line.run(samples[0], mill.passes) returns run
+    and line.run(samples[1], mill.passes) returns check
+    and fills_order(run, mill, target)
+    and fills_order(check, mill, target)
+    and aim.is_nearest(fed_tex_of(mill, run.kept_share()), mill.passes, target)
+}
+
 pub fn plan(mill: Mill, samples: [Sample; 2], target: Tex) -> Approved {
   claim if succeeds {
     result.mill == mill and result.target == target and result.trial.is_of(samples)
@@ -204,6 +213,9 @@ pub fn plan(mill: Mill, samples: [Sample; 2], target: Tex) -> Approved {
   claim if succeeds {
     fills_order(result.trial.run, mill, target) and fills_order(result.trial.check, mill, target)
   }
+
+  // The yarn that the operator makes today is never refused for breakage.
+  claim if fails Refusal.too_many_breaks(_, _) { not is_made_now(mill, samples, target) }
 
   usable = Usable(samples[0])
   fed_tex = fed_tex_of(mill, usable.share)

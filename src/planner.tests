@@ -198,3 +198,31 @@ test "an order isn't refused for breakage if the sample is too short for the gap
   mill.rope.sample_m = 20
   expect run_for(mill, 50).passes()[0].gap_mm == 1000
 }
+
+type TouchyRatio = Ratio where 1.15 <= it <= 1.4
+type HundredthsOff = Int where -20 <= it <= 20
+
+// The limit is just what the present setting breaks, and any more drawing in the narrow gap breaks
+// more. The other pass breaks nothing, and is at its highest ratio.
+test "an order that the present setting fills, with the nearest ratios, is filled" (
+  seed: Int,
+  ratio: TouchyRatio,
+  off: HundredthsOff,
+  is_narrow_first: Bool,
+) {
+  set_time_limit(120s)
+  var mill = plain_mill()
+  mill.seed = seed
+  mill.passes = [Pass { ..fixed_pass(90, 1.5), ratio: 1.5 }, Pass { ..fixed_pass(50, 3), ratio }]
+  if is_narrow_first { mill.passes.reverse() }
+  samples = samples_of(mill)
+  now = samples.map(sample => line.run(sample, mill.passes))
+  mill.max_breaks_percent = max(now[0].breaks_percent(), now[1].breaks_percent())
+
+  fed_tex = fed_tex_of(mill, now[0].kept_share())
+  hundredths = (100.0 * aim.yarn_tex(fed_tex, mill.passes)).to_int() else panic("it's small")
+  target = Tex.units(hundredths + off)
+  if not aim.is_nearest(fed_tex, mill.passes, target) { return }
+  if now.any(run => (run.yarn().evenness.mean_tex / F64(target) - 1.0).abs() > 0.0199) { return }
+  expect plan(mill, samples, target) succeeds
+}
