@@ -23,7 +23,10 @@ pub spec fn Trial.is_of(self, samples: [Sample; 2]) -> Bool {
 }
 
 fn try_out(samples: [Sample; 2], passes: Passes) -> Trial {
-  claim if succeeds { result.is_of(samples) }
+  claim if succeeds { result.is_of(samples) and result.run.passes() == passes }
+  claim if line.run(samples[0], passes) returns _ and line.run(samples[1], passes) returns _ {
+    succeeds
+  }
 
   runs = parallel.map(samples, sample => line.run(sample, passes))
   Trial { run: runs[0], check: runs[1] }
@@ -33,15 +36,27 @@ fn miss(mill: Mill, run: Run, target: Tex) -> F64 {
   aim.miss(aim.fed_tex_of(mill, run.kept_share()), run.passes(), target)
 }
 
+// The passes run on both samples, and no ratio could move a hundredth to come nearer.
+pub spec fn is_aimed(mill: Mill, samples: [Sample; 2], passes: Passes, target: Tex) -> Bool {
+  line.run(samples[0], passes) returns run
+    and line.run(samples[1], passes) returns _
+    and aim.is_nearest(aim.fed_tex_of(mill, run.kept_share()), passes, target)
+}
+
 // Tries the passes, with their ratios corrected for the short waste that they make of the first
 // sample. Other ratios break other fibers, so a correction can overshoot, and the later ones are
 // then halved.
 pub fn try_aimed(mill: Mill, samples: [Sample; 2], passes: Passes, target: Tex) -> Trial {
   claim if succeeds { result.is_of(samples) }
 
+  // Ratios that are as near as can be are left alone.
+  claim if is_aimed(mill, samples, passes, target) { succeeds and result.run.passes() == passes }
+
   var aimed: Passes = copy passes, closest: Trial? = none
   var assumed_share = 1.0, last_error = 0.0, gain = 1.0
-  for _ in 0..=max_corrections {
+  for corrections in 0..=max_corrections {
+    invariant if is_aimed(mill, samples, passes, target) { corrections == 0 and aimed == passes }
+
     trial = try_out(samples, aimed)
     kept_share = trial.run.kept_share()
     if aim.is_nearest(aim.fed_tex_of(mill, kept_share), aimed, target) { return trial }

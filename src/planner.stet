@@ -122,10 +122,12 @@ type Planner {
     found.mill == @mill and found.target == @goal.target and found.trial.is_of(@samples)
   }
 
-spec fn Planner.has_same_job(self, other: Planner) -> Bool {
+// It has the same job, and still has a setting if it had one.
+spec fn Planner.follows(self, other: Planner) -> Bool {
   identical(@mill, other.mill)
     and identical(@samples, other.samples)
     and @goal.target == other.goal.target
+    and (@best is not none or other.best is none)
 }
 
 // The setting that changes are made to: the best so far, or else the gentlest of any that ran.
@@ -141,7 +143,7 @@ fn Planner.cv_to_beat(self) -> F64 {
 // Tries a setting on both samples, and returns true if it's the new best. One that can't be run is
 // passed over.
 fn Planner.try_out(edit self, passes: Passes) -> Bool {
-  claim @has_same_job(old self)
+  claim @follows(old self)
 
   trial = order.try_aimed(@mill, @samples, passes, @goal.target) catch line.Stop(_) { return false }
   @tried.push(Tried(trial.run, trial.check))
@@ -154,7 +156,7 @@ fn Planner.try_out(edit self, passes: Passes) -> Bool {
 
 // Runs the new settings on the first sample, and tries the promising ones on both.
 fn Planner.consider(edit self, settings: [Passes]) {
-  claim @has_same_job(old self)
+  claim @follows(old self)
 
   var fresh = List<Passes>()
   for passes in settings {
@@ -174,8 +176,19 @@ fn Planner.consider(edit self, settings: [Passes]) {
   if @best is none and gentlest.breaks_percent > limit { _ = @try_out(gentlest.passes) }
 }
 
+// Where a hundredth of a ratio decides the breakage, ratios that are worked out afresh can all miss
+// the operator's own. It's left out of `tried`, since its ropes may be wrong for the weight.
+fn Planner.fall_back_on_present(edit self) {
+  claim @follows(old self)
+  claim if is_made_now(@mill, @samples, @goal.target) { @best is not none }
+
+  if @best is not none { return }
+  trial = order.try_aimed(@mill, @samples, @mill.passes, @goal.target) catch line.Stop(_) { return }
+  @best = order.approve(@mill, @goal.target, trial)
+}
+
 fn Planner.make(edit self, move: Move) {
-  claim @has_same_job(old self)
+  claim @follows(old self)
 
   leader = @leader() else return
   goal = Goal { ..@goal, fed_tex: fed_tex_of(@mill, leader.kept_share) }
@@ -185,7 +198,7 @@ fn Planner.make(edit self, move: Move) {
 // Tries each kind of change once, and returns true if any helped. The last pass goes first, since
 // no later one evens out its clumps.
 fn Planner.improve(edit self) -> Bool {
-  claim @has_same_job(old self)
+  claim @follows(old self)
 
   before = @leader()?.passes
   for index in reverse 0..@mill.passes.size {
@@ -202,7 +215,7 @@ spec fn is_made_now(mill: Mill, samples: [Sample; 2], target: Tex) -> Bool {
     and line.run(samples[1], mill.passes) returns check
     and fills_order(run, mill, target)
     and fills_order(check, mill, target)
-    and aim.is_nearest(fed_tex_of(mill, run.kept_share()), mill.passes, target)
+    and order.is_aimed(mill, samples, mill.passes, target)
 }
 
 pub fn plan(mill: Mill, samples: [Sample; 2], target: Tex) -> Approved {
@@ -234,6 +247,7 @@ pub fn plan(mill: Mill, samples: [Sample; 2], target: Tex) -> Approved {
   var planner = Planner { mill, samples, goal }
   starts = goal.starts(mill, ropes)
   planner.consider(starts)
+  planner.fall_back_on_present()
   if planner.leader() is none { planner.consider(goal.starts_for_a_short_sample(starts[0])) }
   planner.make(:like_gaps)
   while planner.improve() {}
