@@ -239,3 +239,23 @@ test "what is recommended keeps to the limit, and is no worse than a present set
     if present.all(run => run.is_within(limit)) { expect cv_of(new) <= cv_of(present[number]) }
   }
 }
+
+// At a low ratio every gap makes much the same yarn, and at a wide gap more ropes make clumps.
+test "whatever the present gap and ratio, no setting is far more even than the one recommended" {
+  set_time_limit(120s)
+  var mill = small_mill()
+  mill.rope = CardedRope { grams_per_m: 0.1, unevenness_percent: 15, sample_m: 10 }
+  mill.lots[1].lengths_mm = [30]
+  pass = notched(pass_of(40, each(1, 1.25), 1), 40, 400, each(1, 40))
+  mill.passes = [Pass { ..pass, gap_mm: each(200, 400) }]
+  mill.passes[0].machine.hold_mm = each(10, 40)
+  found = best_for(mill)
+  samples = samples_of(mill)
+  for gap_mm in [40, 80, 120, 200, 400] {
+    for ropes in 1..=4 {
+      other = advice.approve(mill, samples, [Setting { gap_mm, ropes }]) else continue
+      expect cv_of(found.run) < 1.1 * cv_of(other.run)
+        or cv_of(found.check) < 1.1 * cv_of(other.check)
+    }
+  }
+}
