@@ -34,7 +34,10 @@ None.
   when the last of the rope has been fed, and whatever hasn't passed the fast pair is still inside.
   Both are a fixed length, so their share shrinks as the sample grows.
 - Each rope that is fed to a pass has to be four times as long as the gap and as its longest fiber.
-  Otherwise the sample is refused, and so is a recommendation that would have to skip such a setting.
+  Otherwise the sample is refused.
+- A recommendation is refused if the sample is too short for the present ropes at some gap, or for a
+  rope count of the first pass even at its narrowest gap. It passes over any other setting that the
+  sample is too short for.
 - An order passes over a setting that the sample can't be followed through. If it finds no other, and
   that goes for its gentlest setting too, the sample is refused and not the order.
 - Fibers vary in strength, from half of their lot's `stretch_percent` to one and a half times it.

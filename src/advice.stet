@@ -70,7 +70,7 @@ pub spec fn is_run_of(run: Run, sample: Sample) -> Bool {
 }
 
 // Returns none if the passes make no yarn. A sample of the wrong length is still a failure, since
-// passing over such a setting would bias the search without the operator's knowing.
+// that says nothing against the setting.
 pub fn try_out(sample: Sample, passes: Passes) -> Run? {
   claim if succeeds and result is some(run) { run.passes() == passes and is_run_of(run, sample) }
 

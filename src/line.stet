@@ -108,9 +108,9 @@ pub fn Run.is_within(self, limit: Percent) -> Bool {
 }
 
 // Each rope has to outlast the start-up and the taper, with as much again left to measure.
-fn needed_length(fed: Rope, pass: Pass) -> Int {
-  longest = fed.fibers.max_by(fiber => fiber.length)?.length else 0
-  4 * max(pass.gap_mm * mm, longest) * pass.ropes
+pub fn check_length(length: Int, longest: Int, pass: Pass, number: Int) {
+  needed = 4 * max(pass.gap_mm * mm, longest) * pass.ropes
+  if length < needed { fail Stop.too_short(number, length, needed) }
 }
 
 // Returns what the pass did, and the rope that it delivered.
@@ -135,8 +135,7 @@ fn run_pass(take fed: Rope, pass: Pass, number: Int, edit rng: Rng) -> (Stage, R
     last rollers.draw returned out and result.0.ledger == out.ledger and result.1 == out.rope
   }
 
-  needed = needed_length(fed, pass)
-  if fed.length < needed { fail Stop.too_short(number, fed.length, needed) }
+  check_length(fed.length, fed.longest_fiber(), pass, number)
   combined = rope.combine(fed, pass.ropes)
   if combined.length * pass.ratio.units / 100 > max_length { fail Stop.too_long(number) }
 

@@ -278,7 +278,7 @@ test "if every setting breaks too much, none is printed" with scenarios {
   })
 }
 
-test "a sample that is too short for some of the settings is refused, and they aren't skipped"
+test "a sample that is too short for a rope count at any gap is refused, and it isn't skipped"
     with scenarios {
   var entered = small_mill()
   entered.rope.sample_m = 1

@@ -20,6 +20,8 @@ pub spec fn length_of(fibers: [Fiber]) -> Int { fibers.sum(fiber => fiber.length
 // The fibers are in no particular order.
 pub data Rope { length: Int, fibers: List<Fiber> }
 
+pub fn Rope.longest_fiber(self) -> Int { @fibers.max_by(fiber => fiber.length)?.length else 0 }
+
 // Every head is on the rope, though tails may hang out beyond its end.
 pub spec fn Rope.holds_its_fibers(self) -> Bool {
   every fiber in @fibers { 0 <= fiber.head < @length }

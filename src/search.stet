@@ -133,6 +133,7 @@ pub type Search {
   samples: [Sample; 2],
   seen: Set<Plan> = Set(),
   scores: List<Score> = [],
+  passed_over: List<line.Stop> = [],  // why, for each plan that the sample is the wrong length for
   pub readonly best: Advice? = none,
 }
   claim if @best is some(found) {
@@ -152,9 +153,13 @@ pub fn Search.least_breaks(self) -> List<Hundredths> {
   @samples.map(sample => line.run(sample, passes).breaks_percent())
 }
 
-fn score(mill: Mill, sample: Sample, plan: Plan) -> Score? {
-  run = try advice.try_out(sample, try advice.adjust_all(mill.passes, plan))
-  Score { plan, cv_percent: cv_of(run), breaks_percent: run.breaks_percent() }
+type Outcome = scored(Score) | no_yarn | passed_over(line.Stop)
+
+fn score(mill: Mill, sample: Sample, plan: Plan) -> Outcome {
+  passes = advice.adjust_all(mill.passes, plan) else return :no_yarn
+  tried = advice.try_out(sample, passes) catch stop { return :passed_over(stop) }
+  run = tried else return :no_yarn
+  :scored(Score { plan, cv_percent: cv_of(run), breaks_percent: run.breaks_percent() })
 }
 
 // Tries the plans that are new, and returns true if one of them is better than the best so far.
@@ -176,7 +181,15 @@ fn Search.consider(edit self, plans: [Plan]) -> Bool {
     if @seen.add(plan) { fresh.push(plan) }
   }
 
-  scores = parallel.map(fresh, plan => score(@mill, @samples[0], plan)).filter_map(found => found)
+  var scores = List<Score>()
+  for outcome in parallel.map(fresh, plan => score(@mill, @samples[0], plan)) {
+    match outcome {
+      :scored(scored) => scores.push(scored)
+      :passed_over(stop) => @passed_over.push(stop)
+      :no_yarn => {}
+    }
+  }
+
   @scores.extend(scores)
 
   (to_beat, check_to_beat) = match @best {
@@ -186,7 +199,8 @@ fn Search.consider(edit self, plans: [Plan]) -> Bool {
 
   for scored in scores.sorted_by(scored => scored.cv_percent) {
     if scored.cv_percent >= to_beat or scored.breaks_percent > @mill.max_breaks_percent { continue }
-    approved = advice.approve(@mill, @samples, scored.plan) else continue
+    verdict = advice.approve(@mill, @samples, scored.plan) catch line.Stop(_) { continue }
+    approved = verdict else continue
     if cv_of(approved.run) < to_beat and cv_of(approved.check) < check_to_beat {
       @best = approved
       return true
@@ -211,6 +225,20 @@ fn Search.improve(edit self) -> Bool {
   }
 
   has_improved
+}
+
+// Whichever way the search goes, it needs its starts and each rope count of the first pass. A
+// sample that is too short for those is refused, and any other setting is just passed over.
+fn Search.check_sample_length(self) {
+  if @passed_over.first() is some(stop) { fail stop }
+  if @best is none { return }
+
+  first = @mill.passes[0]
+  carded = @samples[0].rope
+  for ropes in 1..=first.machine.capacity {
+    pass = advice.adjust(first, Setting { gap_mm: first.machine.min_gap_mm, ropes }) else continue
+    line.check_length(carded.length, carded.longest_fiber(), pass, 1)
+  }
 }
 
 pub fn search(mill: Mill, sample: Sample, check_sample: Sample) -> Search {
@@ -238,6 +266,7 @@ pub fn search(mill: Mill, sample: Sample, check_sample: Sample) -> Search {
   // The operator's own setting goes first, so that it stays unless another is clearly better.
   _ = state.consider([plan_of(mill.passes)])
   _ = state.consider(starts(mill.passes))
+  state.check_sample_length()
   while state.improve() {}
   state
 }

@@ -259,3 +259,15 @@ test "whatever the present gap and ratio, no setting is far more even than the o
     }
   }
 }
+
+test "a setting that the sample is too short for is passed over, unless it's a start" {
+  var mill = small_mill()
+  mill.max_breaks_percent = 0
+  mill.rope.sample_m = 3
+  mill.passes = [Pass { ..notched(pass_of(40, 2, 1), 40, 400, 360), gap_mm: 400 }]
+  found = search_in(mill)
+  expect found.best?.run.passes() == mill.passes and found.passed_over.size == 3
+
+  mill.passes = [notched(pass_of(40, 2, 2), 40, 400, 360)]
+  expect search_in(mill) fails line.Stop.too_short(1, _, _)
+}
