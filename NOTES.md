@@ -16,9 +16,8 @@ None.
 8. The fleece on the card is never too little for the order, at the sample's losses.
 9. Saving never overwrites a file.
 10. Every gap that I'm given is one of its machine's notches.
-11. A mill without `notch_mm`, or with 1, gets the same answers as it did before there were notches.
-12. An order doesn't need my present setting to run.
-13. An order isn't refused for breakage if my present setting keeps to the limit on both samples, is
+11. An order doesn't need my present setting to run.
+12. An order isn't refused for breakage if my present setting keeps to the limit on both samples, is
     within 2% of the order and 40 fibers across, and has no ratio that could move a hundredth to come
     nearer.
 

@@ -152,7 +152,6 @@ Also only tested:
 - That the second sample's fibers differ from the first's.
 - The count of fibers that are still inside, which a pass's breakage leaves out.
 - That a search is only refused for the reason given.
-- That a mill without notches gets the answers that it did before there were any.
 - Reading the file, the blend, the fibers' strengths and the evenness figures.
 - That each figure is printed under its own heading, the charts, the card, the CSV, the messages and the
   exit codes.

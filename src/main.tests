@@ -681,20 +681,13 @@ test "a gap that isn't a notch, or a notch_mm that can't be, is refused by every
   })
 }
 
-// These are what the program printed before it knew of notches.
-test "a mill without notch_mm, or with 1, gets the answers that it always did" with scenarios {
-  input = json.encode(small_mill()).replace(`"notch_mm":1,`, each("", `"notch_mm":1,`))
+test "a mill without notch_mm gets the answers of one with a notch_mm of 1" with scenarios {
+  command = each("recommend", "order --tex 30 --kg 1")
+  input = json.encode(small_mill()).replace(`"notch_mm":1,`, "")
   with_mill(small_mill(), () => {
-    expect run_command("recommend -", input: input).stdout.lines()[..5] == [
-      "Recommended setting (90 settings tried, with a breakage limit of 5%)",
-      "",
-      "Pass      Gap mm   Ropes   Ratio",
-      "1 frame  90 → 92  keep 2  keep 4",
-      "2 frame  90 → 74  keep 2  keep 4",
-    ]
-
-    expect run_command("order - --tex 30 --kg 1 --card", input: input).stdout.lines()[1..3]
-      == ["1 frame: gap 65 mm, ropes 2, ratio 3.28", "2 frame: gap 57 mm, ropes 2, ratio 1.96"]
+    result = run_command("{command} -", input: input)
+    expect not input.contains("notch") and result.exit_code == 0
+    expect result == run_command("{command} mill.json")
   })
 }
 

@@ -37,16 +37,9 @@ fn thickens(before: [Pass], new: [Pass]) -> Bool {
   false
 }
 
-// No fiber breaks in a gap that clears the longest, and a wider one only makes clumps. Those would
-// hide what more ropes can do.
-fn Goal.widest_useful_gap(self, pass: Pass) -> Int {
-  machine = pass.machine
-  machine.round_up(@longest_mm.ceil().to_int_clamped(machine.min_gap_mm, machine.max_gap_mm))
-}
-
 fn Goal.with_gentle_gaps(self, take passes: Passes, ropes: [RopeCount]) -> Passes {
   for index, edit pass in passes {
-    pass = Pass { ..pass, gap_mm: @widest_useful_gap(pass), ropes: ropes[index] }
+    pass = Pass { ..pass, gap_mm: search.widest_useful_gap(pass, @longest_mm), ropes: ropes[index] }
   }
 
   passes
@@ -89,7 +82,7 @@ fn Goal.with_matching_gaps(self, before: [Pass], new: Passes?) -> List<Passes> {
   for index, edit pass in matched {
     if pass.ratio == before[index].ratio { continue }
     matching = search.matching_gap(before[index], F64(pass.ratio))
-    pass.gap_mm = min(pass.machine.round_up(matching), @widest_useful_gap(pass))
+    pass.gap_mm = min(pass.machine.round_up(matching), search.widest_useful_gap(pass, @longest_mm))
   }
 
   [unmatched, matched]

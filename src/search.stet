@@ -4,6 +4,7 @@ import parallel
 import ./advice { Advice, Setting, is_run_of }
 import ./line { Run, Sample }
 import ./mill { Hundredths, Mill, Pass }
+import ./rope { mm }
 
 // A smaller gain in CV is mostly the luck of the sample, and not worth resetting a machine for.
 pub const least_gain = 0.005
@@ -63,12 +64,11 @@ fn starts(passes: [Pass]) -> List<Plan> {
 // A kind of change, to one pass by its index or to all of them.
 type Move = all_gaps | gap(Int) | ropes(Int)
 
-// The starts can miss the few notches that suit the fibers, and the wider ones all make much the
+// The starts can miss the few gaps that suit the fibers, and the wider ones all make much the
 // same yarn, so small changes don't lead there. These reach every narrower notch, or one within a
 // stride.
 fn strides_down(passes: [Pass]) -> List<Int> {
-  notched = passes.filter(pass => pass.machine.notch_mm > 1)
-  room_mm = notched.map(pass => pass.gap_mm - pass.machine.min_gap_mm).max() else 0
+  room_mm = passes.map(pass => pass.gap_mm - pass.machine.min_gap_mm).max() else 0
   List.filled_by(room_mm.ceil_div(stride_mm), count => -(count + 1) * stride_mm)
 }
 
@@ -94,13 +94,21 @@ pub fn matching_gap(pass: Pass, new_ratio: F64) -> Int {
     .to_int_clamped(pass.machine.min_gap_mm, pass.machine.max_gap_mm)
 }
 
-fn with_other_ropes(passes: [Pass], index: Int) -> List<Plan> {
+// No fiber breaks in a gap that clears the longest, and a wider one only makes clumps. Those would
+// hide what more ropes can do.
+pub fn widest_useful_gap(pass: Pass, longest_mm: F64) -> Int {
+  machine = pass.machine
+  machine.round_up(longest_mm.ceil().to_int_clamped(machine.min_gap_mm, machine.max_gap_mm))
+}
+
+fn with_other_ropes(passes: [Pass], index: Int, longest_mm: F64) -> List<Plan> {
   pass = passes[index]
   var plans = List<Plan>()
   for ropes in 1..=pass.machine.capacity {
     if ropes == pass.ropes { continue }
     new_ratio = F64(pass.ratio) * F64(ropes) / F64(pass.ropes)
-    for gap_mm in [pass.gap_mm, pass.machine.round_up(matching_gap(pass, new_ratio))] {
+    matching = pass.machine.round_up(matching_gap(pass, new_ratio))
+    for gap_mm in [pass.gap_mm, matching, widest_useful_gap(pass, longest_mm)] {
       var plan = plan_of(passes)
       plan[index] = Setting { gap_mm, ropes }
       plans.push(plan)
@@ -110,11 +118,11 @@ fn with_other_ropes(passes: [Pass], index: Int) -> List<Plan> {
   plans
 }
 
-fn neighbors(passes: [Pass], move: Move) -> List<Plan> {
+fn neighbors(passes: [Pass], move: Move, longest_mm: F64) -> List<Plan> {
   match move {
     :all_gaps => with_gaps_moved(passes, 0, passes.size)
     :gap(index) => with_gaps_moved(passes, index, index + 1)
-    :ropes(index) => with_other_ropes(passes, index)
+    :ropes(index) => with_other_ropes(passes, index, longest_mm)
   }
 }
 
@@ -218,10 +226,11 @@ fn Search.improve(edit self) -> Bool {
   var moves: List<Move> = [:all_gaps]
   for index in reverse 0..@mill.passes.size { moves.extend([:ropes(index), :gap(index)]) }
 
+  longest_mm = F64(@samples[0].rope.longest_fiber()) / F64(mm)
   var has_improved = false
   for move in moves {
     best = @best else return false
-    if @consider(neighbors(best.run.passes(), move)) { has_improved = true }
+    if @consider(neighbors(best.run.passes(), move, longest_mm)) { has_improved = true }
   }
 
   has_improved

@@ -177,7 +177,7 @@ test "the search starts from both ends of every machine's range, and moves each 
     == [(40, 70), (60, 70), (80, 80), (100, 100), (100, 120), (100, 140), (100, 160), (100, 180)]
 
   for (move, gaps) in [(Move.gap(0), (64, 90)), (:gap(1), (60, 70)), (:all_gaps, (59, 89))] {
-    expect neighbors(passes, move).any(plan => (plan[0].gap_mm, plan[1].gap_mm) == gaps)
+    expect neighbors(passes, move, 70.0).any(plan => (plan[0].gap_mm, plan[1].gap_mm) == gaps)
   }
 }
 
@@ -198,20 +198,22 @@ test "the best notch is found from a wide gap, where the next ones are no better
   }
 }
 
-test "every narrower notch is tried if they're far apart, and no more gaps if there are none" {
+test "every narrower notch is tried if they're far apart, and otherwise one within a stride" {
   notch_mm: NotchMm = each(32, 33, 100, 979)
   var pass = notched(fixed_pass(21, 4), 21, 1000, notch_mm)
   pass.gap_mm = pass.machine.widest_notch()
   passes = [pass, pass_of(100, 4, 2)]
-  tried = neighbors(passes, each(Move.gap(0), :all_gaps)).map(plan => plan[0].gap_mm)
+  tried = neighbors(passes, each(Move.gap(0), :all_gaps), 70.0).map(plan => plan[0].gap_mm)
   for gap_mm in 21..pass.gap_mm by notch_mm { expect tried.has(gap_mm) }
-  expect neighbors(passes, :gap(1)).size == 12
+
+  unnotched = neighbors(passes, :gap(1), 70.0).map(plan => plan[1].gap_mm)
+  expect unnotched[12..] == [68, 40]
 }
 
 test "a gap moves to the next notch, however far off that is" {
   passes = [notched(pass_of(90, 4, 2), 20, 200, 70), notched(pass_of(92, 4, 2), 82, 125, 10)]
-  expect Set.of(neighbors(passes, :gap(0)).map(plan => plan[0].gap_mm)) == Set.of([20, 160])
-  expect Set.of(neighbors(passes, :gap(1)).map(plan => plan[1].gap_mm))
+  expect Set.of(neighbors(passes, :gap(0), 70.0).map(plan => plan[0].gap_mm)) == Set.of([20, 160])
+  expect Set.of(neighbors(passes, :gap(1), 70.0).map(plan => plan[1].gap_mm))
     == Set.of([82, 102, 112, 122])
 }
 
