@@ -226,3 +226,31 @@ test "an order that the present setting fills, with the nearest ratios, is fille
   if now.any(run => (run.yarn().evenness.mean_tex / F64(target) - 1.0).abs() > 0.0199) { return }
   expect plan(mill, samples, target) succeeds
 }
+
+// Only one of the two passes has a gap in which it can draw these fibers.
+test "wherever the drawing has to be done, no ropes are far more even than those on the card" {
+  set_time_limit(120s)
+  var mill = plain_mill()
+  mill.max_breaks_percent = 0
+  mill.rope = CardedRope { grams_per_m: 0.05, unevenness_percent: 25, sample_m: 16 }
+  mill.lots[0].stretch_percent = 0
+  mill.passes = [fixed_pass(50, 12), fixed_pass(50, 12)]
+  drawer = each(0, 1)
+  mill.passes[drawer] = fixed_pass(90, 12)
+  capacities = each([4, 1], [1, 4], [3, 2], [2, 3])
+  for index, edit pass in mill.passes { pass.machine.capacity = capacities[index] }
+
+  target: Tex = each(30, 50)
+  samples = samples_of(mill)
+  found = plan(mill, samples, target).trial
+  for first in 1..=capacities[0] {
+    for second in 1..=capacities[1] {
+      var passes: Passes = copy mill.passes
+      passes[0].ropes = first
+      passes[1].ropes = second
+      passes[drawer].ratio = Ratio.units(5000_00 * first * second / target.units)
+      cvs = samples.map(sample => cv_of(line.run(sample, passes)))
+      expect cv_of(found.run) < 1.05 * cvs[0] or cv_of(found.check) < 1.05 * cvs[1]
+    }
+  }
+}
