@@ -206,6 +206,9 @@ fn Planner.improve(edit self) -> Bool {
   }
 
   @make(:all_gaps)
+
+  // There are many leaps, so they wait until nothing else helps.
+  if @leader()?.passes == before { @make(:leap) }
   @leader()?.passes != before
 }
 

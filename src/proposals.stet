@@ -9,15 +9,15 @@ import ./search
 const drawing_changes = [0.0, 0.5, 0.85, 1.2, 2.0, 1e9]
 
 // A heavy rope between two passes is a short one, which the sample may be too short for. So such a
-// rope is approached by this factor at a time, for as long as that helps.
+// rope is approached by this factor at a time, and only a leap goes further.
 const most_thickening = 1.5
 
 // `fed_tex` is what short waste is expected to leave of one carded rope, and `longest_mm` is that
 // rope's longest fiber.
 pub data Goal { target: Tex, reach: Reach, fed_tex: F64, longest_mm: F64 }
 
-// A kind of change, to one pass by its index or to all of them.
-pub type Move = like_gaps | all_gaps | gap(Int) | ropes(Int) | ratio(Int)
+// A kind of change, to one pass by its index or to all of them. A leap changes two at once.
+pub type Move = like_gaps | all_gaps | gap(Int) | ropes(Int) | ratio(Int) | leap
 
 fn ratios_of(passes: [Pass]) -> List<F64> { passes.map(pass => F64(pass.ratio)) }
 
@@ -121,7 +121,7 @@ fn Goal.with_other_ropes(self, passes: Passes, index: Int) -> List<Passes> {
 }
 
 fn Goal.with_other_ratio(self, passes: Passes, index: Int) -> List<Passes> {
-  settings = drawing_changes.flat_map(change => {
+  drawing_changes.flat_map(change => {
     var wanted = ratios_of(passes)
 
     // A pass that hardly draws has to be able to start.
@@ -129,8 +129,41 @@ fn Goal.with_other_ratio(self, passes: Passes, index: Int) -> List<Passes> {
     wanted[index] = 1.0 + change * (if change > 1.0 { max(excess, 0.25) } else { excess })
     @with_matching_gaps(passes, @share_out(passes, wanted))
   })
+}
 
-  settings.filter(setting => not thickens(passes, setting))
+// The pass at `index` combines more ropes in place of another, so the drawing stays much the same.
+fn Goal.with_ropes_taken_over(self, passes: Passes, index: Int, from: Int) -> List<Passes> {
+  var settings = List<Passes>()
+  for fewer in 1..passes[from].ropes {
+    more = (passes[index].ropes * passes[from].ropes).ceil_div(fewer)
+    if more > passes[index].machine.capacity { continue }
+    var changed: Passes = copy passes
+    changed[from].ropes = fewer
+    changed[index].ropes = more
+    settings.append(@with_matching_gaps(passes, @share_out(changed, ratios_of(passes))))
+  }
+
+  settings
+}
+
+// A pass that can't draw, or draws badly, can still combine ropes for another to draw. The rope
+// between them is then several times as heavy, and no small step leads there.
+fn Goal.leaps(self, passes: Passes) -> List<Passes> {
+  var settings = List<Passes>()
+  for index, pass in passes {
+    settings.append(@with_other_ratio(passes, index))
+    for other in 0..passes.size {
+      if other != index {
+        settings.append(@with_ropes_taken_over(passes, index, from: other))
+      }
+
+      for ropes in pass.ropes + 1..=pass.machine.capacity {
+        settings.append(@with_ropes_drawn_by(passes, index, ropes, drawer: other))
+      }
+    }
+  }
+
+  settings
 }
 
 // Gaps are changed as they are for a recommendation.
@@ -144,6 +177,7 @@ pub fn Goal.neighbors(self, passes: Passes, move: Move) -> List<Passes> {
     :all_gaps => with_gaps(passes, search.with_gaps_moved(passes, 0, passes.size))
     :gap(index) => with_gaps(passes, search.with_gaps_moved(passes, index, index + 1))
     :ropes(index) => @with_other_ropes(passes, index)
-    :ratio(index) => @with_other_ratio(passes, index)
+    :ratio(index) => @with_other_ratio(passes, index).filter(new => not thickens(passes, new))
+    :leap => @leaps(passes)
   }
 }

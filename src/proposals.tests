@@ -6,7 +6,8 @@ fn goal_for(passes: [Pass], target: Tex) -> Goal {
 
 test "every change keeps to the ordered weight" {
   passes: Passes = [pass_of(90, 4, 3), pass_of(70, 3, 2)]
-  move: Move = each(:like_gaps, :all_gaps, :gap(1), :ropes(0), :ropes(1), :ratio(0), :ratio(1))
+  move: Move =
+    each(:like_gaps, :all_gaps, :gap(1), :ropes(0), :ropes(1), :ratio(0), :ratio(1), :leap)
   settings = goal_for(passes, 50).neighbors(passes, move)
   expect settings.count(setting => setting != passes) >= 6
   for setting in settings {
@@ -42,6 +43,13 @@ test "a pass with notches may leave the drawing of more ropes to another" {
     .neighbors(passes, :ropes(1))
     .any(setting => setting[1].ropes == 3 and ratios_of(setting) == [6.0, 2.0])
   expect is_left == (notch_mm == 60)
+}
+
+test "a leap may make the rope between the passes several times as heavy, or move ropes there" {
+  passes: Passes = [pass_of(90, 1, 1), pass_of(90, 3, 3)]
+  leaps = goal_for(passes, 100).neighbors(passes, :leap)
+  expect leaps.has([pass_of(90, 1, 2), pass_of(90, 6, 3)])
+  expect leaps.has([pass_of(90, 1, 2), pass_of(90, 4, 2)])
 }
 
 test "all of the drawing can move to a pass, or away from it" {
