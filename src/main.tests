@@ -789,3 +789,20 @@ test "a finer yarn than the present setting makes can still be refused for it" w
     expect result.exit_code == 1 and result.stdout == "" and result.stderr.contains("breakage")
   })
 }
+
+test "where long fibers break, the yarn's tapered start isn't its worst place" with scenarios {
+  set_time_limit(120s)
+  var entered = frame_mill()
+  entered.rope.grams_per_m = 3
+  entered.lots[0].lengths_mm = [200, 250, 300]
+  entered.passes[0].ratio = 10
+  with_mill(entered, () => {
+    output = run_command("simulate mill.json").stdout
+    expect output.contains("and 0.0 thin places") and not output.contains("Close-up around 0.")
+    expect output.lines()[1].words().get(6) == "4.7"
+
+    rows = csv.rows(run_command("profile mill.json").stdout, ',')
+    first_meter = rows[1..101].filter_map(row => row[1].to_float())
+    expect (first_meter.sum() / 100.0 / 296.0 - 1.0).abs() < 0.03
+  })
+}
