@@ -20,6 +20,7 @@ None.
 12. An order isn't refused for breakage if my present setting keeps to the limit on both samples, is
     within 2% of the order and 40 fibers across, and has no ratio that could move a hundredth to come
     nearer.
+13. The yarn's tapered start is never measured, even where fibers break.
 
 ## Other rules that a user would notice
 - A recommendation scales a pass's ratio with its ropes. It keeps ropes over ratio even where short
@@ -29,11 +30,12 @@ None.
   the rope then measures.
 - Input that is within the ranges is run, however much it costs.
 - A piece shorter than 12 mm drops out as short waste.
-- What a pass delivers while its first two gaps of rope are fed is start-up waste. The machine stops
-  when the last of the rope has been fed, and whatever hasn't passed the fast pair is still inside.
-  Both are a fixed length, so their share shrinks as the sample grows.
+- What a pass delivers while its first two gaps of rope are fed is start-up waste. If it breaks fibers,
+  that's one gap and the longest of them less 12 mm, where this is more. The machine stops when the
+  last of the rope has been fed, and whatever hasn't passed the fast pair is still inside. Both are a
+  fixed length, so their share shrinks as the sample grows.
 - Each rope that is fed to a pass has to be four times as long as the gap and as its longest fiber.
-  Otherwise the sample is refused.
+  Otherwise the sample is refused. Its length is taken as if the earlier passes broke no fibers.
 - A recommendation is refused if the sample is too short for the present ropes at some gap, or for a
   rope count of the first pass even at its narrowest gap. It passes over any other setting that the
   sample is too short for.
@@ -43,8 +45,8 @@ None.
 - A pass's breakage leaves out the fibers that are still inside, and is rounded up to 0.01%. A setting
   that is exactly on the limit is within it.
 - `simulate` shows a setting that is over the limit, says so, and exits with 0.
-- A thick or thin place is a run of centimeters that are more than 30% off the mean weight. The
-  tapered start of the yarn isn't measured, and positions count from the end of the taper.
+- A thick or thin place is a run of centimeters that are more than 30% off the mean weight.
+  Positions count from the end of the yarn's tapered start.
 - Each search aims at the lowest CV in the final yarn. It gives up a setting that is within the limit on
   both samples only for one whose CV is lower by over a two-hundredth, and is lower on the second too.
 - A present setting that is over the limit on either sample is given up, even for a less even one, and

@@ -135,7 +135,6 @@ fn run_pass(take fed: Rope, pass: Pass, number: Int, edit rng: Rng) -> (Stage, R
     last rollers.draw returned out and result.0.ledger == out.ledger and result.1 == out.rope
   }
 
-  check_length(fed.length, fed.longest_fiber(), pass, number)
   combined = rope.combine(fed, pass.ropes)
   if combined.length * pass.ratio.units / 100 > max_length { fail Stop.too_long(number) }
 
@@ -166,10 +165,15 @@ pub fn run(sample: Sample, passes: Passes) -> Run {
 
   var fed = copy sample.rope, rng = copy sample.rng
   var stages = List<Stage>(), total = Ledger(fed.fibers.size)
+
+  // Breaks lengthen the start-up, and that isn't held against the rope for a later pass.
+  var length = fed.length
   for index, pass in passes {
     invariant is_total_of(total, stages)
     invariant stages.size == index and every at, stage in stages { stage.pass == passes[at] }
 
+    check_length(length, fed.longest_fiber(), pass, index + 1)
+    length = rollers.unbroken_length(length.ceil_div(pass.ropes), pass)
     (stage, delivered) = run_pass(fed, pass, index + 1, edit rng)
     total = total.followed_by(stage.ledger)
     stages.push(stage)

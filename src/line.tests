@@ -92,6 +92,18 @@ test "each rope has to be four times as long as the gap, and as its longest fibe
   expect run(Sample(mill), [pass_of(40, 1, 2)]) fails Stop.too_short(1, 1000 * mm, 1_000_080)
 }
 
+test "the longer start-up of a pass that breaks fibers doesn't leave the next one short of rope" {
+  var mill = small_mill()
+  mill.rope.sample_m = 1
+  mill.lots[0].lengths_mm = [90]
+  var passes: List<Pass> = [pass_of(40, 2, 1), pass_of(100, 1, 4)]
+  passes[1].machine.max_gap_mm = 116
+  passes[1].gap_mm = 115
+  expect run(Sample(mill), passes).stages[0].ledger.breaks > 0
+  passes[1].gap_mm = 116
+  expect run(Sample(mill), passes) fails Stop.too_short(2, 1840 * mm, 1856 * mm)
+}
+
 test "a sample that can't be followed to the end says why" {
   var mill = small_mill()
   expect run(Sample(mill), [pass_of(90, 1, 4), pass_of(90, 4, 4)]) fails Stop.too_short(

@@ -21,6 +21,7 @@ fn are_distinct(cells: [Text]) -> Bool { Set.of(cells).size == cells.size }
 
 fn two_machines() -> Mill {
   var mill = small_mill()
+  mill.seed = 2
   mill.max_breaks_percent = 40.5
   mill.passes = [pass_of(60, 4.5, 3), pass_of(50, 5, 2)]
   mill.passes[1].machine.name = "spinner"

@@ -35,7 +35,26 @@ fn Rollers.step_end(self, fed: Int, stop: Int) -> Int {
 }
 
 // It takes one gap of rope to reach the fast pair, and another for the flow to settle.
-fn Rollers.start_up(self) -> Int { 2 * @gap }
+fn Rollers.usual_start_up(self) -> Int { 2 * @gap }
+
+// A fiber that breaks gets to the fast pair a piece at a time, so the drawn rope is tapered until a
+// last piece can have got there. It's wasted here, since each later pass would draw it out further.
+fn Rollers.start_up(self, rope: Rope) -> Int {
+  var settled = @usual_start_up()
+  for fiber in rope.fibers {
+    if fiber.head + @gap < rope.length and @breaks(fiber) {
+      settled = max(settled, @gap + fiber.length - shortest_kept)
+    }
+  }
+
+  settled
+}
+
+// How much a pass delivers from ropes of this length, if no fiber breaks.
+pub fn unbroken_length(fed_length: Int, pass: Pass) -> Int {
+  rollers = Rollers(pass)
+  rollers.drawn(fed_length) - rollers.drawn(rollers.usual_start_up())
+}
 
 // Nothing can happen to a fiber until its tail is let go or its head reaches the fast pair, so it
 // isn't followed before then.
@@ -263,7 +282,8 @@ pub fn draw(take rope: Rope, pass: Pass, edit rng: Rng) -> Drawn {
   claim length_of(result.rope.fibers) + length_of(result.left_out) == length_of(old rope.fibers)
 
   rollers = Rollers(pass)
-  delivery = Delivery { start: rollers.drawn(rollers.start_up()), end: rollers.drawn(rope.length) }
+  start = rollers.drawn(rollers.start_up(rope))
+  delivery = Delivery { start, end: rollers.drawn(rope.length) }
   var zone = Zone { rollers, crowd: Crowd(rope, rollers.gap), delivery }, fed = 0
   rope.fibers.sort_by_int(fiber => rollers.quiet_until(fiber))
   for index, fiber in rope.fibers {

@@ -43,12 +43,20 @@ test "a fiber that only reaches the fast pair as the machine stops isn't broken"
   expect draw_a_meter([fiber_mm(900, 200)], pass).ledger.breaks == 0
 }
 
+test "the start-up is only longer than two gaps if a long fiber does break" {
+  expect draw_a_meter([fiber_mm(899, 200)], pass_with(100, 6)).rope.length == 6 * 712 * mm
+  expect draw_a_meter([fiber_mm(900, 200)], pass_with(100, 6)).rope.length == 6 * 800 * mm
+  expect draw_a_meter([fiber_mm(300, 200)], pass_with(100, 1)).rope.length == 800 * mm
+}
+
 test "the pieces of a broken fiber lie end to end where it did" {
   expect snap(fiber_mm(300, 120), 45 * mm) == (fiber_mm(300, 45), fiber_mm(345, 75))
 }
 
 test "a very long fiber breaks until its pieces fit, and none of its length is lost" (seed: Int) {
-  drawn = draw_a_meter([fiber_mm(200, 500)], pass_with(100, 6), seed)
+  var rng = random.new(seed)
+  drawn =
+    draw(Rope { length: 2000 * mm, fibers: [fiber_mm(600, 500)] }, pass_with(100, 6), edit rng)
   pieces = drawn.rope.fibers
   expect pieces.size + drawn.ledger.short_waste == 1 + drawn.ledger.breaks
   expect pieces.all(piece => piece.length <= 107 * mm)
@@ -234,7 +242,11 @@ test "a pass moves, breaks and counts fibers as the plain version does" (
   drawn = draw(Rope { length, fibers }, pass, edit rng)
   (fast, still_slow) = plain_pass(Rope { length, fibers }, pass, edit same_rng)
 
-  start = 2 * gap * ratio.units / 100
+  // If the long fiber broke, the taper lasts until its last 12 mm would have got to the fast pair,
+  // had it been the very first.
+  has_broken = fast.size + still_slow > 61
+  taper = if has_broken { fibers[0].length - 12 * mm + gap } else { 0 }
+  start = max(2 * gap, taper) * ratio.units / 100
   end = length * ratio.units / 100
   through = fast.filter(fiber => fiber.head < end)
   whole = through.filter(fiber => fiber.length >= 12 * mm)
