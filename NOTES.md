@@ -30,10 +30,10 @@ None.
   the rope then measures.
 - Input that is within the ranges is run, however much it costs.
 - A piece shorter than 12 mm drops out as short waste.
-- What a pass delivers while its first two gaps of rope are fed is start-up waste. If it breaks fibers,
-  that's one gap and the longest of them less 12 mm, where this is more. The machine stops when the
-  last of the rope has been fed, and whatever hasn't passed the fast pair is still inside. Both are a
-  fixed length, so their share shrinks as the sample grows.
+- What a pass delivers while its first two gaps of rope are fed is start-up waste. If it breaks a fiber
+  that is over 12 mm longer than the gap, the start-up is longer by the rest of the longest such fiber.
+  The machine stops when the last of the rope has been fed, and whatever hasn't passed the fast pair is
+  still inside. Both are a fixed length, so their share shrinks as the sample grows.
 - Each rope that is fed to a pass has to be four times as long as the gap and as its longest fiber.
   Otherwise the sample is refused. Its length is taken as if the earlier passes broke no fibers.
 - A recommendation is refused if the sample is too short for the present ropes at some gap, or for a

@@ -53,7 +53,8 @@ to the fleece once. An order may move the drawing from one pass to another, so i
 a recommendation of the same weight: a CV of 9.3 against 10.3 for the example.
 
 An order is refused if it's out of the machines' reach, if it would be under 40 fibers across, if no
-setting tried keeps to the breakage limit, or if two samples don't both measure within 2% of T.
+setting tried keeps to the breakage limit, or if two samples don't both measure within 2% of T. The sample
+doesn't have to be long enough for your present setting, only for one that fills the order.
 
 With `--save NEW`, `order` and `recommend` also write the mill with the chosen setting and the seed that
 was used. Simulating NEW prints the same report. If NEW exists, they exit with 2 before searching.
@@ -129,14 +130,19 @@ Proved for every run that finishes:
 - **An order's yarn.** Before a setting is put on a card, its yarn is checked on both samples. It's
   within 2% of the ordered weight, and at least 40 fibers across. Measuring the yarn is only tested, and
   so is how near the ratios aim.
+- **An order for today's yarn.** It isn't refused for breakage if your present setting passes those
+  checks and keeps to the limit, and no ratio could move a hundredth to come nearer. Working out whether
+  one could is only tested.
 - **An order's fleece.** The lots on the card add up to enough for the order, at the first sample's
   losses. Weighing that sample's yarn and losses is only tested. So is that the card asks for no more
   than it should.
 
 **Neither search is proved to find an even yarn,** or to find a setting whenever there is one. Each
-changes one thing at a time, and can stop well short: [REVIEWS.md](REVIEWS.md) has a recommendation and
-an order whose CV is about 1.4 times what the same machines can make. Running `recommend` again on the
-mill that it saved can help.
+changes one or two things at a time, and can stop short. Each was tried on about 130 small random mills,
+against the best of a few hundred random settings. Its CV was within 5% of the best on 6 mills in 7, and
+within 10% on 9 in 10. The worst was 1.4 times the best for a recommendation, and 1.3 for an order. Both
+of those had a sample that was too short for some settings. Such settings can be passed over without a
+word, so raising `sample_m` can help, and so can running `recommend` again on the mill that it saved.
 
 The proofs begin once the file has been read, and stop where a run is handed over to be printed.
 
@@ -151,7 +157,9 @@ Also only tested:
   follow the same model, so that says nothing about a real mill.
 - That the second sample's fibers differ from the first's.
 - The count of fibers that are still inside, which a pass's breakage leaves out.
-- That a search is only refused for the reason given.
+- That a search is only refused for the reason given, and that an order doesn't need your present
+  setting to run.
+- That the yarn's tapered start is never measured, even where fibers break.
 - Reading the file, the blend, the fibers' strengths and the evenness figures.
 - That each figure is printed under its own heading, the charts, the card, the CSV, the messages and the
   exit codes.

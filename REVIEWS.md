@@ -1,4 +1,5 @@
 # Reviews
+Bugs 1 to 5 have since been fixed, and the owner has settled the gaps as the program stands.
 
 ## 2027-01-09, of f419ea9
 I found three bugs. None loses data, panics, or gives a setting that is over the limit or off a notch.
