@@ -53,8 +53,8 @@ to the fleece once. An order may move the drawing from one pass to another, so i
 a recommendation of the same weight: a CV of 9.3 against 10.3 for the example.
 
 An order is refused if it's out of the machines' reach, if it would be under 40 fibers across, if no
-setting tried keeps to the breakage limit, or if two samples don't both measure within 2% of T. The sample
-doesn't have to be long enough for your present setting, only for one that fills the order.
+setting tried keeps to the breakage limit, or if two samples don't both measure within 2% of T. A setting that
+the sample is too short for is passed over, even your present one.
 
 With `--save NEW`, `order` and `recommend` also write the mill with the chosen setting and the seed that
 was used. Simulating NEW prints the same report. If NEW exists, they exit with 2 before searching.
