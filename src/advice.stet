@@ -71,7 +71,7 @@ pub spec fn is_run_of(run: Run, sample: Sample) -> Bool {
 
 // Returns none if the passes make no yarn. A sample of the wrong length is still a failure, since
 // that says nothing against the setting.
-pub fn try_out(sample: Sample, passes: Passes) -> Run? {
+pub fn run_if_it_makes_yarn(sample: Sample, passes: Passes) -> Run? {
   claim if succeeds and result is some(run) { run.passes() == passes and is_run_of(run, sample) }
 
   line.run(sample, passes) catch line.Stop.nothing_left(_) { return none }
@@ -102,7 +102,7 @@ pub fn approve(mill: Mill, samples: [Sample; 2], settings: [Setting]) -> Advice?
   }
 
   passes = try adjust_all(mill.passes, settings)
-  runs = parallel.map(samples, sample => try_out(sample, passes))
+  runs = parallel.map(samples, sample => run_if_it_makes_yarn(sample, passes))
   run = try runs[0]
   check = try runs[1]
   limit = mill.max_breaks_percent

@@ -13,7 +13,7 @@ import ./order { fills_order }
 import ./planner
 import ./report
 import ./rope { meter }
-import ./search
+import ./recommender
 
 // Follows alpaca fibers through a mill's rollers.
 data Options {
@@ -139,7 +139,7 @@ fn recommend(entered: Mill) -> Choice {
   now = line.run(sample, entered.passes)
   announce_search()
   check_sample = Sample(entered, 1)
-  searched = search.search(entered, sample, check_sample) catch line.Stop(stop) {
+  searched = recommender.search(entered, sample, check_sample) catch line.Stop(stop) {
     fail Untried { stop }
   }
 

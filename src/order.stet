@@ -22,7 +22,7 @@ pub spec fn Trial.is_of(self, samples: [Sample; 2]) -> Bool {
   is_run_of(@run, samples[0]) and is_run_of(@check, samples[1])
 }
 
-fn try_out(samples: [Sample; 2], passes: Passes) -> Trial {
+fn run_on_both(samples: [Sample; 2], passes: Passes) -> Trial {
   claim if succeeds { result.is_of(samples) and result.run.passes() == passes }
   claim if line.run(samples[0], passes) returns _ and line.run(samples[1], passes) returns _ {
     succeeds
@@ -57,7 +57,7 @@ pub fn try_aimed(mill: Mill, samples: [Sample; 2], passes: Passes, target: Tex) 
   for corrections in 0..=max_corrections {
     invariant if is_aimed(mill, samples, passes, target) { corrections == 0 and aimed == passes }
 
-    trial = try_out(samples, aimed)
+    trial = run_on_both(samples, aimed)
     kept_share = trial.run.kept_share()
     if aim.is_nearest(aim.fed_tex_of(mill, kept_share), aimed, target) { return trial }
 

@@ -13,7 +13,7 @@ fn either_way(mill: Mill) -> [Sample; 2] {
 
 test "the yarn has to be within 2% of the ordered weight on both samples" {
   mill = plain_mill()
-  trial = try_out(either_way(mill), [pass_of(90, 2, 1)])
+  trial = run_on_both(either_way(mill), [pass_of(90, 2, 1)])
   [light, heavy] = [trial.run, trial.check].map(run => run.yarn().evenness.mean_tex).sorted()
     else panic("there are two")
   lowest = at_least(heavy / 1.02)
@@ -25,7 +25,7 @@ test "the yarn has to be within 2% of the ordered weight on both samples" {
 
 test "a setting has to keep to the limit on both samples, and be on the mill's own machines" {
   var mill = plain_mill()
-  trial = try_out(either_way(mill), [pass_of(72, 2, 1)])
+  trial = run_on_both(either_way(mill), [pass_of(72, 2, 1)])
   expect trial.run.breaks_percent() != trial.check.breaks_percent()
   mill.max_breaks_percent = max(trial.run.breaks_percent(), trial.check.breaks_percent())
   expect approve(mill, 50, trial) is not none
@@ -39,8 +39,8 @@ test "a setting has to keep to the limit on both samples, and be on the mill's o
 
 test "the yarn has to be 40 fibers across" {
   mill = plain_mill()
-  expect approve(mill, 26, try_out(samples_of(mill), [pass_of(90, 3.85, 1)])) is not none
-  expect approve(mill, 25.5, try_out(samples_of(mill), [pass_of(90, 3.92, 1)])) is none
+  expect approve(mill, 26, run_on_both(samples_of(mill), [pass_of(90, 3.85, 1)])) is not none
+  expect approve(mill, 25.5, run_on_both(samples_of(mill), [pass_of(90, 3.92, 1)])) is none
 }
 
 test "the ratios make up for short fibers, and only if there are any" {

@@ -10,7 +10,7 @@ import ./proposals { Goal, Move }
 import ./reach { Reach }
 import ./rollers { shortest_kept }
 import ./rope { mm }
-import ./search { cv_of, least_gain }
+import ./recommender { cv_of, least_gain }
 
 // Why an order can't be made. A pair of figures has one for each sample.
 pub type Refusal =
@@ -142,7 +142,7 @@ fn Planner.cv_to_beat(self) -> F64 {
 
 // Tries a setting on both samples, and returns true if it's the new best. One that can't be run is
 // passed over.
-fn Planner.try_out(edit self, passes: Passes) -> Bool {
+fn Planner.put_on_trial(edit self, passes: Passes) -> Bool {
   claim @follows(old self)
 
   trial = order.try_aimed(@mill, @samples, passes, @goal.target) catch line.Stop(_) { return false }
@@ -169,11 +169,11 @@ fn Planner.consider(edit self, settings: [Passes]) {
   limit = @mill.max_breaks_percent
   for scored in scores.sorted_by(scored => scored.cv_percent) {
     if scored.cv_percent >= @cv_to_beat() or scored.breaks_percent > limit { continue }
-    if @try_out(scored.passes) { return }
+    if @put_on_trial(scored.passes) { return }
   }
 
   gentlest = scores.min_by(scored => scored.breaks_percent) else return
-  if @best is none and gentlest.breaks_percent > limit { _ = @try_out(gentlest.passes) }
+  if @best is none and gentlest.breaks_percent > limit { _ = @put_on_trial(gentlest.passes) }
 }
 
 // Where a hundredth of a ratio decides the breakage, ratios that are worked out afresh can all miss

@@ -176,8 +176,12 @@ test "the search starts from both ends of every machine's range, and moves each 
   expect starts(passes).map(plan => (plan[0].gap_mm, plan[1].gap_mm)).first_items(8)
     == [(40, 70), (60, 70), (80, 80), (100, 100), (100, 120), (100, 140), (100, 160), (100, 180)]
 
-  for (move, gaps) in [(Move.gap(0), (64, 90)), (:gap(1), (60, 70)), (:all_gaps, (59, 89))] {
-    expect neighbors(passes, move, 70.0).any(plan => (plan[0].gap_mm, plan[1].gap_mm) == gaps)
+  for (adjustment, gaps) in [
+    (Adjustment.gap(0), (64, 90)),
+    (:gap(1), (60, 70)),
+    (:all_gaps, (59, 89)),
+  ] {
+    expect neighbors(passes, adjustment, 70.0).any(plan => (plan[0].gap_mm, plan[1].gap_mm) == gaps)
   }
 }
 
@@ -203,7 +207,7 @@ test "every narrower notch is tried if they're far apart, and otherwise one with
   var pass = notched(fixed_pass(21, 4), 21, 1000, notch_mm)
   pass.gap_mm = pass.machine.widest_notch()
   passes = [pass, pass_of(100, 4, 2)]
-  tried = neighbors(passes, each(Move.gap(0), :all_gaps), 70.0).map(plan => plan[0].gap_mm)
+  tried = neighbors(passes, each(Adjustment.gap(0), :all_gaps), 70.0).map(plan => plan[0].gap_mm)
   for gap_mm in 21..pass.gap_mm by notch_mm { expect tried.has(gap_mm) }
 
   unnotched = neighbors(passes, :gap(1), 70.0).map(plan => plan[1].gap_mm)

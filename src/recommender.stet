@@ -1,5 +1,6 @@
-// Looks for the setting that makes the most even yarn. There are far too many to try them all, so
-// it picks a good start, and then changes one thing at a time for as long as that helps.
+// Looks for the gaps and ropes to recommend, which are those that make the most even yarn. There
+// are far too many to try them all, so it picks a good start, and then changes one thing at a time
+// for as long as that helps.
 import parallel
 import ./advice { Advice, Setting, is_run_of }
 import ./line { Run, Sample }
@@ -62,7 +63,7 @@ fn starts(passes: [Pass]) -> List<Plan> {
 }
 
 // A kind of change, to one pass by its index or to all of them.
-type Move = all_gaps | gap(Int) | ropes(Int)
+type Adjustment = all_gaps | gap(Int) | ropes(Int)
 
 // The starts can miss the few gaps that suit the fibers, and the wider ones all make much the
 // same yarn, so small changes don't lead there. These reach every narrower notch, or one within a
@@ -101,7 +102,7 @@ pub fn widest_useful_gap(pass: Pass, longest_mm: F64) -> Int {
   machine.round_up(longest_mm.ceil().to_int_clamped(machine.min_gap_mm, machine.max_gap_mm))
 }
 
-fn with_other_ropes(passes: [Pass], index: Int, longest_mm: F64) -> List<Plan> {
+fn with_ropes_adjusted(passes: [Pass], index: Int, longest_mm: F64) -> List<Plan> {
   pass = passes[index]
   var plans = List<Plan>()
   for ropes in 1..=pass.machine.capacity {
@@ -118,11 +119,11 @@ fn with_other_ropes(passes: [Pass], index: Int, longest_mm: F64) -> List<Plan> {
   plans
 }
 
-fn neighbors(passes: [Pass], move: Move, longest_mm: F64) -> List<Plan> {
-  match move {
+fn neighbors(passes: [Pass], adjustment: Adjustment, longest_mm: F64) -> List<Plan> {
+  match adjustment {
     :all_gaps => with_gaps_moved(passes, 0, passes.size)
     :gap(index) => with_gaps_moved(passes, index, index + 1)
-    :ropes(index) => with_other_ropes(passes, index, longest_mm)
+    :ropes(index) => with_ropes_adjusted(passes, index, longest_mm)
   }
 }
 
@@ -165,7 +166,7 @@ type Outcome = scored(Score) | no_yarn | passed_over(line.Stop)
 
 fn score(mill: Mill, sample: Sample, plan: Plan) -> Outcome {
   passes = advice.adjust_all(mill.passes, plan) else return :no_yarn
-  tried = advice.try_out(sample, passes) catch stop { return :passed_over(stop) }
+  tried = advice.run_if_it_makes_yarn(sample, passes) catch stop { return :passed_over(stop) }
   run = tried else return :no_yarn
   :scored(Score { plan, cv_percent: cv_of(run), breaks_percent: run.breaks_percent() })
 }
@@ -223,14 +224,14 @@ fn Search.consider(edit self, plans: [Plan]) -> Bool {
 fn Search.improve(edit self) -> Bool {
   claim identical(@mill, old @mill) and identical(@samples, old @samples)
 
-  var moves: List<Move> = [:all_gaps]
-  for index in reverse 0..@mill.passes.size { moves.extend([:ropes(index), :gap(index)]) }
+  var adjustments: List<Adjustment> = [:all_gaps]
+  for index in reverse 0..@mill.passes.size { adjustments.extend([:ropes(index), :gap(index)]) }
 
   longest_mm = F64(@samples[0].rope.longest_fiber()) / F64(mm)
   var has_improved = false
-  for move in moves {
+  for adjustment in adjustments {
     best = @best else return false
-    if @consider(neighbors(best.run.passes(), move, longest_mm)) { has_improved = true }
+    if @consider(neighbors(best.run.passes(), adjustment, longest_mm)) { has_improved = true }
   }
 
   has_improved
