@@ -3,35 +3,32 @@ import parallel
 import ./line { Run, Sample }
 import ./mill { Mill, Pass, Passes, Percent, Ratio, is_notch }
 
-// What a recommendation may change in one pass.
-pub data Setting { gap_mm: Int, ropes: Int }
-
-// Returns the operator's pass with this setting, or none if its machine can't take it. The ratio
-// follows the ropes, to the nearest hundredth, so that the pass delivers the same weight.
-pub fn adjust(pass: Pass, setting: Setting) -> Pass? {
+// Returns the operator's pass with this gap and ropes, or none if its machine can't take them. The
+// ratio follows the ropes, to the nearest hundredth, so that the pass delivers the same weight.
+pub fn adjust(pass: Pass, gap_mm: Int, ropes: Int) -> Pass? {
   claim if result is some(new) {
-    new.machine == pass.machine and new.gap_mm == setting.gap_mm and new.ropes == setting.ropes
+    new.machine == pass.machine and new.gap_mm == gap_mm and new.ropes == ropes
   }
 
   claim if result is some(new) { can_replace(new, pass) }
-  claim if setting.gap_mm == pass.gap_mm and setting.ropes == pass.ropes { result == pass }
+  claim if gap_mm == pass.gap_mm and ropes == pass.ropes { result == pass }
 
   // No setting is passed over if the machine can take it, and the ratio that it calls for.
-  claim if 1 <= setting.ropes <= pass.machine.capacity
-      and is_notch(setting.gap_mm, pass.machine)
+  claim if 1 <= ropes <= pass.machine.capacity
+      and is_notch(gap_mm, pass.machine)
       and 100 * pass.ropes
-        <= pass.ratio.units * setting.ropes
+        <= pass.ratio.units * ropes
         <= pass.machine.max_ratio.units * pass.ropes {
     result is not none
   }
 
   machine = pass.machine
-  if not (1 <= setting.ropes <= machine.capacity) { return none }
-  if not machine.has_notch_at(setting.gap_mm) { return none }
+  if not (1 <= ropes <= machine.capacity) { return none }
+  if not machine.has_notch_at(gap_mm) { return none }
 
-  hundredths = (2 * pass.ratio.units * setting.ropes + pass.ropes) / (2 * pass.ropes)
+  hundredths = (2 * pass.ratio.units * ropes + pass.ropes) / (2 * pass.ropes)
   if not (100 <= hundredths <= machine.max_ratio.units) { return none }
-  Pass { gap_mm: setting.gap_mm, ratio: Ratio.units(hundredths), ropes: setting.ropes, machine }
+  Pass { gap_mm, ratio: Ratio.units(hundredths), ropes, machine }
 }
 
 // `new` is on the operator's own machine, which can be set to it. What it then delivers, which goes
@@ -46,8 +43,9 @@ pub spec fn can_replace(new: Pass, now: Pass) -> Bool {
       <= now.ropes * new.ratio.units
 }
 
-pub fn adjust_all(passes: Passes, settings: [Setting]) -> Passes? {
-  require settings.size == passes.size
+// Only the gaps and ropes are taken from `proposed`, so that a search can't change the weight.
+fn adjust_all(passes: Passes, proposed: [Pass]) -> Passes? {
+  require proposed.size == passes.size
   claim if result is some(adjusted) {
     adjusted.size == passes.size
       and every index, new in adjusted { can_replace(new, passes[index]) }
@@ -55,12 +53,15 @@ pub fn adjust_all(passes: Passes, settings: [Setting]) -> Passes? {
 
   claim if result is some(adjusted) {
     every index, new in adjusted {
-      new.gap_mm == settings[index].gap_mm and new.ropes == settings[index].ropes
+      new.gap_mm == proposed[index].gap_mm and new.ropes == proposed[index].ropes
     }
   }
 
   var adjusted = List<Pass>()
-  for index, pass in passes { adjusted.push(try adjust(pass, settings[index])) }
+  for index, pass in passes {
+    adjusted.push(try adjust(pass, proposed[index].gap_mm, proposed[index].ropes))
+  }
+
   adjusted
 }
 
@@ -90,9 +91,9 @@ pub type Advice {
   claim @run.stages.size == @current.size
   claim every index, stage in @run.stages { can_replace(stage.pass, @current[index]) }
 
-// Runs the settings on both samples, and returns none unless they can be recommended.
-pub fn approve(mill: Mill, samples: [Sample; 2], settings: [Setting]) -> Advice? {
-  require settings.size == mill.passes.size
+// Runs a setting on both samples, and returns none unless it can be recommended.
+pub fn approve(mill: Mill, samples: [Sample; 2], proposed: [Pass]) -> Advice? {
+  require proposed.size == mill.passes.size
   claim if succeeds and result is some(advice) {
     advice.current == mill.passes and advice.limit == mill.max_breaks_percent
   }
@@ -101,7 +102,7 @@ pub fn approve(mill: Mill, samples: [Sample; 2], settings: [Setting]) -> Advice?
     is_run_of(advice.run, samples[0]) and is_run_of(advice.check, samples[1])
   }
 
-  passes = try adjust_all(mill.passes, settings)
+  passes = try adjust_all(mill.passes, proposed)
   runs = parallel.map(samples, sample => run_if_it_makes_yarn(sample, passes))
   run = try runs[0]
   check = try runs[1]

@@ -1,9 +1,8 @@
 // The settings that are worth trying for an order. Each comes to the ordered weight by arithmetic.
-import ./advice
 import ./aim { Tex }
+import ./gaps
 import ./mill { Mill, Pass, Passes, RopeCount }
 import ./reach { Reach }
-import ./recommender
 
 // How a pass's part of the drawing is changed, from none of it to all that it can do.
 const drawing_changes = [0.0, 0.5, 0.85, 1.2, 2.0, 1e9]
@@ -39,11 +38,7 @@ fn thickens(before: [Pass], new: [Pass]) -> Bool {
 
 fn Goal.with_gentle_gaps(self, take passes: Passes, ropes: [RopeCount]) -> Passes {
   for index, edit pass in passes {
-    pass = Pass {
-      ..pass,
-      gap_mm: recommender.widest_useful_gap(pass, @longest_mm),
-      ropes: ropes[index],
-    }
+    pass = Pass { ..pass, gap_mm: gaps.widest_useful(pass, @longest_mm), ropes: ropes[index] }
   }
 
   passes
@@ -85,9 +80,8 @@ fn Goal.with_matching_gaps(self, before: [Pass], new: Passes?) -> List<Passes> {
   var matched: Passes = copy unmatched
   for index, edit pass in matched {
     if pass.ratio == before[index].ratio { continue }
-    matching = recommender.matching_gap(before[index], F64(pass.ratio))
-    pass.gap_mm =
-      min(pass.machine.round_up(matching), recommender.widest_useful_gap(pass, @longest_mm))
+    matching = gaps.matching(before[index], F64(pass.ratio))
+    pass.gap_mm = min(matching, gaps.widest_useful(pass, @longest_mm))
   }
 
   [unmatched, matched]
@@ -171,16 +165,11 @@ fn Goal.leaps(self, passes: Passes) -> List<Passes> {
   settings
 }
 
-// Gaps are changed as they are for a recommendation.
-fn with_gaps(passes: Passes, plans: [recommender.Plan]) -> List<Passes> {
-  plans.filter_map(plan => advice.adjust_all(passes, plan))
-}
-
 pub fn Goal.neighbors(self, passes: Passes, move: Move) -> List<Passes> {
   match move {
-    :like_gaps => with_gaps(passes, recommender.with_like_gaps(passes))
-    :all_gaps => with_gaps(passes, recommender.with_gaps_moved(passes, 0, passes.size))
-    :gap(index) => with_gaps(passes, recommender.with_gaps_moved(passes, index, index + 1))
+    :like_gaps => gaps.alike(passes)
+    :all_gaps => gaps.all_moved(passes)
+    :gap(index) => gaps.one_moved(passes, index)
     :ropes(index) => @with_other_ropes(passes, index)
     :ratio(index) => @with_other_ratio(passes, index).filter(new => not thickens(passes, new))
     :leap => @leaps(passes)

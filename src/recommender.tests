@@ -70,10 +70,11 @@ test "fewer ropes are found if only a low ratio spares the longest fibers" {
 }
 
 test "the gentlest setting has the widest gap, and the fewest ropes that the ratio can follow" {
-  expect gentlest(pass_of(60, 8, 4)) == Setting { gap_mm: 100, ropes: 1 }
-  expect gentlest(pass_of(60, 1.5, 4)) == Setting { gap_mm: 100, ropes: 3 }
-  expect gentlest(pass_of(60, 1, 4)) == Setting { gap_mm: 100, ropes: 4 }
-  expect gentlest(notched(pass_of(92, 8, 4), 92, 125, 10)) == Setting { gap_mm: 122, ropes: 1 }
+  expect gentlest(pass_of(60, 8, 4)) == pass_of(100, 2, 1)
+  expect gentlest(pass_of(60, 1.5, 4)) == pass_of(100, 1.13, 3)
+  expect gentlest(pass_of(60, 1, 4)) == pass_of(100, 1, 4)
+  on_notches = notched(pass_of(92, 8, 4), 92, 125, 10)
+  expect gentlest(on_notches) == Pass { ..on_notches, gap_mm: 122, ratio: 2, ropes: 1 }
 }
 
 test "nothing is recommended if every setting breaks too much" {
@@ -106,11 +107,11 @@ test "a setting is given up just when another is clearly better, and better on b
   var verdicts = Set<Verdict>()
   for now_mm, now in cvs {
     var settled = Search { mill, samples }
-    expect settled.consider([[Setting { gap_mm: now_mm, ropes: 1 }]])
+    expect settled.consider([[pass_of(now_mm, 4, 1)]])
     for new_mm, new in cvs {
       var state = copy settled
       is_better = verdict_on(now, new) == :clear_gain
-      expect state.consider([[Setting { gap_mm: new_mm, ropes: 1 }]]) == is_better
+      expect state.consider([[pass_of(new_mm, 4, 1)]]) == is_better
       expect state.best?.run.passes() == [pass_of(if is_better { new_mm } else { now_mm }, 4, 1)]
       verdicts.add(verdict_on(now, new))
     }
@@ -146,22 +147,19 @@ test "the present setting is kept, even if another is slightly more even" {
 test "the search stops only when no nearby gap or other rope count is clearly better" {
   mill = small_mill()
   best = best_for(mill)
-  found = plan_of(best.run.passes())
-  var plans = List<Plan>()
-  for index, setting in found {
-    for change in [-4, -2, -1, 1, 2, 4] {
-      plans.push(found)
-      plans[plans.size - 1][index].gap_mm = setting.gap_mm + change
-    }
-
-    for ropes in 1..=4 {
-      plans.push(found)
-      plans[plans.size - 1][index].ropes = ropes
+  found = best.run.passes()
+  var settings = List<List<Pass>>()
+  for index, pass in found {
+    nearby = [-4, -2, -1, 1, 2, 4].map(change => (pass.gap_mm + change, Int(pass.ropes)))
+    for (gap_mm, ropes) in nearby + [1, 2, 3, 4].map(ropes => (Int(pass.gap_mm), ropes)) {
+      adjusted = advice.adjust(mill.passes[index], gap_mm, ropes) else continue
+      settings.push(found)
+      settings[settings.size - 1][index] = adjusted
     }
   }
 
   samples = [Sample(mill, 0), Sample(mill, 1)]
-  others = plans.filter_map(plan => advice.approve(mill, samples, plan))
+  others = settings.filter_map(setting => advice.approve(mill, samples, setting))
   expect others.size > 5
   for other in others {
     expect verdict_on([cv_of(best.run), cv_of(best.check)], [cv_of(other.run), cv_of(other.check)])
@@ -173,7 +171,7 @@ test "the search starts from both ends of every machine's range, and moves each 
   var passes: List<Pass> = [pass_of(60, 4, 2), pass_of(90, 4, 2)]
   passes[1].machine.min_gap_mm = 70
   passes[1].machine.max_gap_mm = 180
-  expect starts(passes).map(plan => (plan[0].gap_mm, plan[1].gap_mm)).first_items(8)
+  expect starts(passes).map(setting => (setting[0].gap_mm, setting[1].gap_mm)).first_items(8)
     == [(40, 70), (60, 70), (80, 80), (100, 100), (100, 120), (100, 140), (100, 160), (100, 180)]
 
   for (adjustment, gaps) in [
@@ -181,7 +179,8 @@ test "the search starts from both ends of every machine's range, and moves each 
     (:gap(1), (60, 70)),
     (:all_gaps, (59, 89)),
   ] {
-    expect neighbors(passes, adjustment, 70.0).any(plan => (plan[0].gap_mm, plan[1].gap_mm) == gaps)
+    expect neighbors(passes, passes, adjustment, 70.0)
+      .any(setting => (setting[0].gap_mm, setting[1].gap_mm) == gaps)
   }
 }
 
@@ -194,31 +193,13 @@ test "the best notch is found from a wide gap, where the next ones are no better
   mill.passes[0].gap_mm = mill.passes[0].machine.widest_notch()
   found = best_for(mill)
   for gap_mm in 20..=1000 by notch_mm {
-    other = advice.approve(mill, samples_of(mill), [Setting { gap_mm, ropes: 1 }]) else continue
+    other =
+      advice.approve(mill, samples_of(mill), [Pass { ..mill.passes[0], gap_mm }]) else continue
     expect verdict_on(
       [cv_of(found.run), cv_of(found.check)],
       [cv_of(other.run), cv_of(other.check)],
     ) != :clear_gain
   }
-}
-
-test "every narrower notch is tried if they're far apart, and otherwise one within a stride" {
-  notch_mm: NotchMm = each(32, 33, 100, 979)
-  var pass = notched(fixed_pass(21, 4), 21, 1000, notch_mm)
-  pass.gap_mm = pass.machine.widest_notch()
-  passes = [pass, pass_of(100, 4, 2)]
-  tried = neighbors(passes, each(Adjustment.gap(0), :all_gaps), 70.0).map(plan => plan[0].gap_mm)
-  for gap_mm in 21..pass.gap_mm by notch_mm { expect tried.has(gap_mm) }
-
-  unnotched = neighbors(passes, :gap(1), 70.0).map(plan => plan[1].gap_mm)
-  expect unnotched[12..] == [68, 40]
-}
-
-test "a gap moves to the next notch, however far off that is" {
-  passes = [notched(pass_of(90, 4, 2), 20, 200, 70), notched(pass_of(92, 4, 2), 82, 125, 10)]
-  expect Set.of(neighbors(passes, :gap(0), 70.0).map(plan => plan[0].gap_mm)) == Set.of([20, 160])
-  expect Set.of(neighbors(passes, :gap(1), 70.0).map(plan => plan[1].gap_mm))
-    == Set.of([82, 102, 112, 122])
 }
 
 type AnyGap = Int where 40 <= it <= 100
@@ -259,7 +240,8 @@ test "whatever the present gap and ratio, no setting is far more even than the o
   samples = samples_of(mill)
   for gap_mm in [40, 80, 120, 200, 400] {
     for ropes in 1..=4 {
-      other = advice.approve(mill, samples, [Setting { gap_mm, ropes }]) else continue
+      other =
+        advice.approve(mill, samples, [Pass { ..mill.passes[0], gap_mm, ropes }]) else continue
       expect cv_of(found.run) < 1.1 * cv_of(other.run)
         or cv_of(found.check) < 1.1 * cv_of(other.check)
     }

@@ -1,6 +1,5 @@
 // Reads each printed figure back from under its heading. The figures in a test all differ, so that
 // none can stand in for another.
-import ./advice { Setting }
 import ./helpers { pass_of, small_mill }
 import ./line { Sample }
 import ./mill { Mill }
@@ -116,8 +115,8 @@ test "the charts are of the whole yarn, and of its worst place or the one that w
 }
 
 fn advice_for(mill: Mill) -> Advice {
-  settings = [Setting { gap_mm: 57, ropes: 2 }, Setting { gap_mm: 50, ropes: 2 }]
-  advice.approve(mill, [Sample(mill, 0), Sample(mill, 1)], settings)
+  proposed = [pass_of(57, 3, 2), pass_of(50, 5, 2)]
+  advice.approve(mill, [Sample(mill, 0), Sample(mill, 1)], proposed)
     else panic("it's gentle enough")
 }
 
