@@ -10,7 +10,7 @@ import ./proposals { Goal, Move }
 import ./reach { Reach }
 import ./rollers { shortest_kept }
 import ./rope { mm }
-import ./recommender { cv_of, least_gain }
+import ./scoring { Bar, Score }
 
 // Why an order can't be made. A pair of figures has one for each sample.
 pub type Refusal =
@@ -97,17 +97,11 @@ fn refusal(tried: [Tried], limit: Hundredths, target: Tex) -> Refusal {
   :too_many_breaks(limit, [least[0], least[1]])
 }
 
-// How a setting did on the first sample, and its passes once they're corrected for its short waste.
-type Score { passes: Passes, cv_percent: F64, breaks_percent: Hundredths }
-
-// Returns none if the sample can't be followed through these passes.
+// The score is for the passes once they're corrected for the short waste of this run. Returns none
+// if the sample can't be followed through them.
 fn score(mill: Mill, sample: Sample, passes: Passes, target: Tex) -> Score? {
   run = line.run(sample, passes) catch line.Stop(_) { return none }
-  Score {
-    passes: aim.correct(fed_tex_of(mill, run.kept_share()), passes, target),
-    cv_percent: cv_of(run),
-    breaks_percent: run.breaks_percent(),
-  }
+  Score(aim.correct(fed_tex_of(mill, run.kept_share()), passes, target), run)
 }
 
 type Planner {
@@ -136,8 +130,8 @@ fn Planner.leader(self) -> Tried? {
   @tried.min_by(one => one.most_breaks())
 }
 
-fn Planner.cv_to_beat(self) -> F64 {
-  @best.map(best => cv_of(best.trial.run) * (1.0 - least_gain)) else F64.infinity()
+fn Planner.bar(self) -> Bar {
+  @best.map(best => Bar.set_by(best.trial.run, best.trial.check)) else Bar.open()
 }
 
 // Tries a setting on both samples, and returns true if it's the new best. One that can't be run is
@@ -147,8 +141,7 @@ fn Planner.put_on_trial(edit self, passes: Passes) -> Bool {
 
   trial = order.try_aimed(@mill, @samples, passes, @goal.target) catch line.Stop(_) { return false }
   @tried.push(Tried(trial.run, trial.check))
-  if cv_of(trial.run) >= @cv_to_beat() { return false }
-  if @best is some(best) and cv_of(trial.check) >= cv_of(best.trial.check) { return false }
+  if not @bar().is_cleared_by(trial.run, trial.check) { return false }
   approved = order.approve(@mill, @goal.target, trial) else return false
   @best = approved
   true
@@ -167,8 +160,7 @@ fn Planner.consider(edit self, settings: [Passes]) {
     .map(fresh, passes => score(@mill, @samples[0], passes, @goal.target))
     .filter_map(found => found)
   limit = @mill.max_breaks_percent
-  for scored in scores.sorted_by(scored => scored.cv_percent) {
-    if scored.cv_percent >= @cv_to_beat() or scored.breaks_percent > limit { continue }
+  for scored in @bar().promising(scores, limit) {
     if @put_on_trial(scored.passes) { return }
   }
 

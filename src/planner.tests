@@ -2,6 +2,7 @@ import ./helpers {
   fixed_pass, is_exactly_nearest, notched, pass_of, plain_mill, samples_of, small_mill,
 }
 import ./mill { CardedRope, Percent, Ratio }
+import ./scoring { cv_of }
 
 fn run_for(mill: Mill, target: Tex) -> Run { plan(mill, samples_of(mill), target).trial.run }
 

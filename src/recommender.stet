@@ -4,12 +4,10 @@
 import parallel
 import ./advice { Advice, is_run_of }
 import ./gaps
-import ./line { Run, Sample }
+import ./line { Sample }
 import ./mill { Hundredths, Mill, Pass, Passes }
 import ./rope { mm }
-
-// A smaller gain in CV is mostly the luck of the sample, and not worth resetting a machine for.
-pub const least_gain = 0.005
+import ./scoring { Bar, Score, cv_of }
 
 // The widest gap and the lowest ratio break the fewest fibers.
 fn gentlest(pass: Pass) -> Pass {
@@ -68,23 +66,12 @@ fn neighbors(
   }
 }
 
-// What the search aims at is the yarn that leaves the last pass.
-pub fn cv_of(run: Run) -> F64 {
-  claim run.stages.last() is some(last) and identical(result, last.evenness.cv_percent)
-
-  run.yarn().evenness.cv_percent
-}
-
-// How a setting did on the first sample.
-type Score { passes: Passes, cv_percent: F64, breaks_percent: Hundredths }
-
 pub type Search {
   mill: Mill,
   samples: [Sample; 2],
   seen: Set<Passes> = Set(),
   scores: List<Score> = [],
-  // why, for each setting that the sample is the wrong length for
-  passed_over: List<line.Stop> = [],
+  passed_over: List<line.Stop> = [],  // why, for each setting that the sample doesn't suit
   pub readonly best: Advice? = none,
 }
   claim if @best is some(found) {
@@ -108,7 +95,7 @@ type Outcome = scored(Score) | no_yarn | passed_over(line.Stop)
 fn score(sample: Sample, passes: Passes) -> Outcome {
   tried = advice.run_if_it_makes_yarn(sample, passes) catch stop { return :passed_over(stop) }
   run = tried else return :no_yarn
-  :scored(Score { passes, cv_percent: cv_of(run), breaks_percent: run.breaks_percent() })
+  :scored(Score(passes, run))
 }
 
 // Tries the settings that are new, and returns true if one of them is better than the best so far.
@@ -141,16 +128,11 @@ fn Search.consider(edit self, settings: [Passes]) -> Bool {
 
   @scores.extend(scores)
 
-  (to_beat, check_to_beat) = match @best {
-    some(best) => (cv_of(best.run) * (1.0 - least_gain), cv_of(best.check))
-    none => (F64.infinity(), F64.infinity())
-  }
-
-  for scored in scores.sorted_by(scored => scored.cv_percent) {
-    if scored.cv_percent >= to_beat or scored.breaks_percent > @mill.max_breaks_percent { continue }
+  bar = @best.map(best => Bar.set_by(best.run, best.check)) else Bar.open()
+  for scored in bar.promising(scores, @mill.max_breaks_percent) {
     verdict = advice.approve(@mill, @samples, scored.passes) catch line.Stop(_) { continue }
     approved = verdict else continue
-    if cv_of(approved.run) < to_beat and cv_of(approved.check) < check_to_beat {
+    if bar.is_cleared_by(approved.run, approved.check) {
       @best = approved
       return true
     }

@@ -1,4 +1,5 @@
 import ./helpers { fixed_pass, notched, pass_of, samples_of, small_mill }
+import ./line { Run }
 import ./mill { CardedRope, Machine, NotchMm, Percent }
 
 fn search_in(mill: Mill) -> Search { search(mill, Sample(mill, 0), Sample(mill, 1)) }
