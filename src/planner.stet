@@ -227,29 +227,26 @@ pub fn plan(mill: Mill, samples: [Sample; 2], target: Tex) -> Approved {
 
   usable = Usable(samples[0])
   fed_tex = fed_tex_of(mill, usable.share)
-  goal = Goal {
-    target,
-    reach: reach_of(mill, samples[0], fed_tex, target),
-    fed_tex,
-    longest_mm: usable.longest_mm,
-  }
-
-  ropes = goal.reach.fewest_ropes(mill.passes, target)
-    else fail Refusal.out_of_reach(target, goal.reach.with_any_ropes(mill.passes))
+  reach = reach_of(mill, samples[0], fed_tex, target)
+  fewest_ropes = reach.fewest_ropes(mill.passes, target)
+    else fail Refusal.out_of_reach(target, reach.with_any_ropes(mill.passes))
   fibers_across = F64(target) / usable.fiber_tex
   if fibers_across < least_fibers_across { fail Refusal.too_fine(fibers_across) }
 
+  goal = Goal { target, reach, fewest_ropes, fed_tex, longest_mm: usable.longest_mm }
   var planner = Planner { mill, samples, goal }
-  starts = goal.starts(mill, ropes)
-  planner.consider(starts)
+  planner.consider(goal.starts(mill.passes))
   planner.fall_back_on_present()
-  if planner.leader() is none { planner.consider(goal.starts_for_a_short_sample(starts[0])) }
+  if planner.leader() is none {
+    planner.consider(goal.starts_for_a_short_sample(mill.passes))
+  }
+
   planner.make(:like_gaps)
   while planner.improve() {}
   if planner.best is some(found) { return found }
 
   // If even the gentlest start can't be run, it's the sample that is refused and not the order.
-  gentlest = order.try_aimed(mill, samples, starts[0], target)
+  gentlest = order.try_aimed(mill, samples, goal.gentlest_start(mill.passes), target)
   planner.tried.push(Tried(gentlest.run, gentlest.check))
   order.approve(mill, target, gentlest)
     else fail refusal(planner.tried, mill.max_breaks_percent, target)

@@ -1,7 +1,9 @@
-import ./helpers { fixed_pass, is_exactly_nearest, notched, pass_of, plain_mill }
+import ./helpers { fixed_pass, is_exactly_nearest, notched, pass_of }
 
 fn goal_for(passes: [Pass], target: Tex) -> Goal {
-  Goal { target, reach: Reach(passes, 100.0, 100.0), fed_tex: 100.0, longest_mm: 90.0 }
+  reach = Reach(passes, 100.0, 100.0)
+  fewest_ropes = reach.fewest_ropes(passes, target) else panic("it's within reach")
+  Goal { target, reach, fewest_ropes, fed_tex: 100.0, longest_mm: 90.0 }
 }
 
 test "every change keeps to the ordered weight" {
@@ -52,6 +54,20 @@ test "a leap may make the rope between the passes several times as heavy, or mov
   expect leaps.has([pass_of(90, 1, 2), pass_of(90, 4, 2)])
 }
 
+test "moving the drawing to a later pass is left to a leap if it thickens the rope between them" {
+  passes: Passes = [pass_of(90, 3, 3), pass_of(90, 1, 1)]
+  drawn_late: Passes = [pass_of(90, 1, 3), pass_of(90, 3, 1)]
+  goal = goal_for(passes, 100)
+  expect not goal.neighbors(passes, :ratio(each(0, 1))).has(drawn_late)
+  expect goal.neighbors(passes, :leap).has(drawn_late)
+}
+
+test "a step may thicken a rope if its pass can't draw all of its own ropes" {
+  var passes: Passes = [pass_of(90, 1, 1), pass_of(90, 1, 1)]
+  passes[0].machine.max_ratio = 1
+  expect goal_for(passes, 100).neighbors(passes, :ropes(0)).any(new => new[0].ropes == 4)
+}
+
 test "all of the drawing can move to a pass, or away from it" {
   passes: Passes = [pass_of(90, 2, 1), pass_of(90, 2, 1)]
   settings = goal_for(passes, 25).neighbors(passes, :ratio(0)).map(setting => ratios_of(setting))
@@ -59,7 +75,8 @@ test "all of the drawing can move to a pass, or away from it" {
 }
 
 test "the gentlest start draws least where the gap is narrowest" {
-  var mill = plain_mill()
-  mill.passes = [fixed_pass(60, 8), fixed_pass(80, 8), fixed_pass(90, 2)]
-  expect ratios_of(goal_for(mill.passes, 5).starts(mill, [1, 1, 1])[0]) == [2.0, 5.0, 2.0]
+  passes: Passes = [fixed_pass(60, 8), fixed_pass(80, 8), fixed_pass(90, 2)]
+  goal = goal_for(passes, 5)
+  expect ratios_of(goal.gentlest_start(passes)) == [2.0, 5.0, 2.0]
+  expect goal.starts(passes)[0] == goal.gentlest_start(passes)
 }
