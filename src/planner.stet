@@ -1,6 +1,6 @@
-// Looks for the setting that makes the most even yarn of an ordered weight. Like the search for a
-// recommendation, it changes one thing at a time for as long as that helps. Until some setting has
-// been approved, what helps is breaking fewer fibers.
+// Looks for the setting that makes the most even yarn of an ordered weight. From the best of a few
+// starts, it takes small steps for as long as they help, and then tries leaps, which change several
+// things at once. Until some setting has been approved, what helps is breaking fewer fibers.
 import parallel
 import ./aim { Tex, fed_tex_of }
 import ./line { Run, Sample }
@@ -53,6 +53,23 @@ fn reach_of(mill: Mill, sample: Sample, fed_tex: F64, target: Tex) -> Reach {
   run = line.run(sample, lightest) catch line.Stop(_) { return unbroken }
   if run.ledger.breaks == 0 { return unbroken }
   Reach(mill.passes, min(fed_tex_of(mill, run.kept_share()), fed_tex), fed_tex)
+}
+
+// Refuses an order that arithmetic rules out, before any search.
+fn goal_for(mill: Mill, sample: Sample, target: Tex) -> Goal {
+  claim if succeeds { result.target == target }
+  claim never fails Refusal.too_many_breaks(_, _)
+
+  usable = Usable(sample)
+  fed_tex = fed_tex_of(mill, usable.share)
+  reach = reach_of(mill, sample, fed_tex, target)
+  fewest_ropes = reach.fewest_ropes(mill.passes, target)
+    else fail Refusal.out_of_reach(target, reach.with_any_ropes(mill.passes))
+
+  fibers_across = F64(target) / usable.fiber_tex
+  if fibers_across < least_fibers_across { fail Refusal.too_fine(fibers_across) }
+
+  Goal { target, reach, fewest_ropes, fed_tex, longest_mm: usable.longest_mm }
 }
 
 // What is remembered of a setting that was tried on both samples.
@@ -171,10 +188,10 @@ fn Planner.consider(edit self, settings: [Passes]) {
 // Where a hundredth of a ratio decides the breakage, ratios that are worked out afresh can all miss
 // the operator's own. It's left out of `tried`, since its ropes may be wrong for the weight.
 fn Planner.fall_back_on_present(edit self) {
+  proved require @best is none
   claim @follows(old self)
   claim if is_made_now(@mill, @samples, @goal.target) { @best is not none }
 
-  if @best is not none { return }
   trial = order.try_aimed(@mill, @samples, @mill.passes, @goal.target) catch line.Stop(_) { return }
   @best = order.approve(@mill, @goal.target, trial)
 }
@@ -185,6 +202,17 @@ fn Planner.make(edit self, move: Move) {
   leader = @leader() else return
   goal = Goal { ..@goal, fed_tex: fed_tex_of(@mill, leader.kept_share) }
   @consider(goal.neighbors(leader.passes, move))
+}
+
+// Finds a setting to improve on. Each of the two fallbacks only runs if what came before it failed.
+fn Planner.start(edit self) {
+  claim @follows(old self)
+  claim if is_made_now(@mill, @samples, @goal.target) { @best is not none }
+
+  @consider(@goal.starts(@mill.passes))
+  if @best is none { @fall_back_on_present() }
+  if @leader() is none { @consider(@goal.starts_for_a_short_sample(@mill.passes)) }
+  @make(:like_gaps)
 }
 
 // Tries each kind of change once, and returns true if any helped. The last pass goes first, since
@@ -202,6 +230,16 @@ fn Planner.improve(edit self) -> Bool {
   // There are many leaps, so they wait until nothing else helps.
   if @leader()?.passes == before { @make(:leap) }
   @leader()?.passes != before
+}
+
+// With nothing approved, the gentlest start decides what is to blame. If the sample can't be
+// followed even through that, it's the sample that is refused, by a `line.Stop`. Otherwise it's the
+// order, unless that start turns out to fill it.
+fn Planner.gentlest_or_refusal(self) -> Approved fails line.Stop | Refusal {
+  target = @goal.target
+  trial = order.try_aimed(@mill, @samples, @goal.gentlest_start(@mill.passes), target)
+  if order.approve(@mill, target, trial) is some(approved) { return approved }
+  fail refusal(@tried + [Tried(trial.run, trial.check)], @mill.max_breaks_percent, target)
 }
 
 // The operator's own setting fills the order on both samples, and no ratio could come nearer.
@@ -225,29 +263,8 @@ pub fn plan(mill: Mill, samples: [Sample; 2], target: Tex) -> Approved {
   // The yarn that the operator makes today is never refused for breakage.
   claim if fails Refusal.too_many_breaks(_, _) { not is_made_now(mill, samples, target) }
 
-  usable = Usable(samples[0])
-  fed_tex = fed_tex_of(mill, usable.share)
-  reach = reach_of(mill, samples[0], fed_tex, target)
-  fewest_ropes = reach.fewest_ropes(mill.passes, target)
-    else fail Refusal.out_of_reach(target, reach.with_any_ropes(mill.passes))
-  fibers_across = F64(target) / usable.fiber_tex
-  if fibers_across < least_fibers_across { fail Refusal.too_fine(fibers_across) }
-
-  goal = Goal { target, reach, fewest_ropes, fed_tex, longest_mm: usable.longest_mm }
-  var planner = Planner { mill, samples, goal }
-  planner.consider(goal.starts(mill.passes))
-  planner.fall_back_on_present()
-  if planner.leader() is none {
-    planner.consider(goal.starts_for_a_short_sample(mill.passes))
-  }
-
-  planner.make(:like_gaps)
+  var planner = Planner { mill, samples, goal: goal_for(mill, samples[0], target) }
+  planner.start()
   while planner.improve() {}
-  if planner.best is some(found) { return found }
-
-  // If even the gentlest start can't be run, it's the sample that is refused and not the order.
-  gentlest = order.try_aimed(mill, samples, goal.gentlest_start(mill.passes), target)
-  planner.tried.push(Tried(gentlest.run, gentlest.check))
-  order.approve(mill, target, gentlest)
-    else fail refusal(planner.tried, mill.max_breaks_percent, target)
+  planner.best else planner.gentlest_or_refusal()
 }
