@@ -77,6 +77,7 @@ fn random_cv_percent(rope: Rope) -> F64 {
 }
 
 // The rope tapers at its start, for as far as its longest fiber reaches, so that part is left out.
+// The longer taper that broken fibers leave is already gone, as waste in `Rollers.start_up`.
 // Returns none if there's nothing to weigh after it.
 pub fn measure(rope: Rope) -> Evenness? {
   longest = try rope.fibers.max_by(fiber => fiber.length)

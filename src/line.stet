@@ -107,10 +107,15 @@ pub fn Run.is_within(self, limit: Percent) -> Bool {
   @breaks_percent() <= limit
 }
 
-// Each rope has to outlast the start-up and the taper, with as much again left to measure.
-pub fn check_length(length: Int, longest: Int, pass: Pass, number: Int) {
+// Refuses a sample that is too short for `pass`, which follows the `earlier` ones and is fed fibers
+// of up to `longest`. If nothing breaks, this leaves each rope at least a quarter of itself to
+// measure, after the start-up and the taper. Breaks lengthen the start-up, here and in the earlier
+// passes, and that isn't held against the sample. So less may be left, or even nothing, which
+// `run_pass` refuses.
+pub fn Sample.check_length(self, earlier: [Pass], pass: Pass, longest: Int) {
+  length = rollers.unbroken_length(@rope.length, earlier)
   needed = 4 * max(pass.gap_mm * mm, longest) * pass.ropes
-  if length < needed { fail Stop.too_short(number, length, needed) }
+  if length < needed { fail Stop.too_short(earlier.size + 1, length, needed) }
 }
 
 // Returns what the pass did, and the rope that it delivered.
@@ -165,15 +170,11 @@ pub fn run(sample: Sample, passes: Passes) -> Run {
 
   var fed = copy sample.rope, rng = copy sample.rng
   var stages = List<Stage>(), total = Ledger(fed.fibers.size)
-
-  // Breaks lengthen the start-up, and that isn't held against the rope for a later pass.
-  var length = fed.length
   for index, pass in passes {
     invariant is_total_of(total, stages)
     invariant stages.size == index and every at, stage in stages { stage.pass == passes[at] }
 
-    check_length(length, fed.longest_fiber(), pass, index + 1)
-    length = rollers.unbroken_length(length.ceil_div(pass.ropes), pass)
+    sample.check_length(passes[..index], pass, fed.longest_fiber())
     (stage, delivered) = run_pass(fed, pass, index + 1, edit rng)
     total = total.followed_by(stage.ledger)
     stages.push(stage)

@@ -168,10 +168,10 @@ fn Search.check_sample_length(self) {
   if @best is none { return }
 
   first = @mill.passes[0]
-  carded = @samples[0].rope
+  longest = @samples[0].rope.longest_fiber()
   for ropes in 1..=first.machine.capacity {
     pass = advice.adjust(first, first.machine.min_gap_mm, ropes) else continue
-    line.check_length(carded.length, carded.longest_fiber(), pass, 1)
+    @samples[0].check_length([], pass, longest)
   }
 }
 

@@ -17,6 +17,9 @@ import ./weights { Weights }
 const slow_step = 2 * mm
 const fast_step = 5 * mm
 
+// It takes one gap of rope to reach the fast pair, and another for the flow to settle.
+const gaps_to_settle = 2
+
 // A piece that is shorter than this drops out between the rollers.
 pub const shortest_kept = 12 * mm
 
@@ -34,13 +37,13 @@ fn Rollers.step_end(self, fed: Int, stop: Int) -> Int {
   min(fed + min(slow_step, fast_step * 100 / @ratio.units), stop)
 }
 
-// It takes one gap of rope to reach the fast pair, and another for the flow to settle.
-fn Rollers.usual_start_up(self) -> Int { 2 * @gap }
-
-// A fiber that breaks gets to the fast pair a piece at a time, so the drawn rope is tapered until a
-// last piece can have got there. It's wasted here, since each later pass would draw it out further.
+// How much rope is fed before what comes out is kept. That's longer if a fiber breaks, since it
+// gets to the fast pair a piece at a time, and the drawn rope is tapered until a last piece can
+// have got there. That taper is wasted here, since each later pass would draw it out further. The
+// rope that is kept still tapers for one fiber's length, as any rope does, and `evenness.measure`
+// skips that.
 fn Rollers.start_up(self, rope: Rope) -> Int {
-  var settled = @usual_start_up()
+  var settled = gaps_to_settle * @gap
   for fiber in rope.fibers {
     if fiber.head + @gap < rope.length and @breaks(fiber) {
       settled = max(settled, @gap + fiber.length - shortest_kept)
@@ -50,10 +53,16 @@ fn Rollers.start_up(self, rope: Rope) -> Int {
   settled
 }
 
-// How much a pass delivers from ropes of this length, if no fiber breaks.
-pub fn unbroken_length(fed_length: Int, pass: Pass) -> Int {
-  rollers = Rollers(pass)
-  rollers.drawn(fed_length) - rollers.drawn(rollers.usual_start_up())
+// How much rope these passes deliver from this much carded rope, if no fiber breaks.
+pub fn unbroken_length(carded_length: Int, passes: [Pass]) -> Int {
+  var length = carded_length
+  for pass in passes {
+    rollers = Rollers(pass)
+    length =
+      rollers.drawn(length.ceil_div(pass.ropes)) - rollers.drawn(gaps_to_settle * rollers.gap)
+  }
+
+  length
 }
 
 // Nothing can happen to a fiber until its tail is let go or its head reaches the fast pair, so it

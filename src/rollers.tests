@@ -49,6 +49,15 @@ test "the start-up is only longer than two gaps if a long fiber does break" {
   expect draw_a_meter([fiber_mm(300, 200)], pass_with(100, 1)).rope.length == 800 * mm
 }
 
+test "the unbroken length is what the passes deliver if no fiber breaks" {
+  passes = [Pass { ..pass_with(100, 6.25), ropes: 3 }, Pass { ..pass_with(73, 1.01), ropes: 2 }]
+  var fed = Rope { length: 1000 * mm, fibers: [fiber_mm(150, 50)] }, rng = random.new(1)
+  for index, pass in passes {
+    fed = draw(rope.combine(fed, pass.ropes), pass, edit rng).rope
+    expect unbroken_length(1000 * mm, passes[..index + 1]) == fed.length
+  }
+}
+
 test "the pieces of a broken fiber lie end to end where it did" {
   expect snap(fiber_mm(300, 120), 45 * mm) == (fiber_mm(300, 45), fiber_mm(345, 75))
 }
