@@ -1,19 +1,16 @@
 import cli
 import io
-import json
-import system
 import ./advice { can_replace, is_run_of }
 import ./aim
-import ./carding
-import ./chart
+import ./failures { BeyondTheYarn, NoSetting, OutputLost, Untried }
 import ./fleece
 import ./line { Sample }
 import ./mill { Mill, is_notch }
 import ./order { fills_order }
 import ./planner
-import ./report
-import ./rope { meter }
 import ./recommender
+import ./report
+import ./saving { NewMill }
 
 // Follows alpaca fibers through a mill's rollers.
 data Options {
@@ -58,14 +55,8 @@ claim never uses report.card except [plan_order]
 // No file is ever overwritten, since the only way to write one needs a name that is free.
 claim never uses files except [files.read, io.save_new]
 
-data BeyondTheYarn { cuts: Int }
-data Untried { stop: line.Stop }
-data NoSetting { limit: mill.Percent, least_breaks: List<mill.Hundredths> }
-data NotSaved { cause: io.Error }
-
 // What a command prints, and the mill file that it saves first.
 data Answer { output: List<u8>, new_mill: NewMill? = none }
-data NewMill { file: cli.File, text: Text }
 
 // The report on a setting that a search chose.
 data Choice { text: Text, passes: List<mill.Pass> }
@@ -191,13 +182,9 @@ fn profile(entered: Mill) -> Text {
   report.profile(line.run(Sample(entered), entered.passes).yarn().evenness)
 }
 
-// This only spares the operator a search. It's `io.save_new` that can't overwrite a file.
-fn check_name_is_free(file: cli.File) {
-  is_taken = io.exists(file.path()) catch cause { fail NotSaved { cause } }
-  if is_taken { fail NotSaved { cause: io.error(file.path(), :exists) } }
-}
-
-fn choose<E>(
+// Both searches take `--save`. This checks its name before `find` searches, and then adds the new
+// mill file to the answer.
+fn search_with_save_option<E>(
   file: cli.FileOrDash,
   seed: Int?,
   save_as: cli.File?,
@@ -205,14 +192,11 @@ fn choose<E>(
 ) -> Answer {
   source = read_source(file)
   entered = parse_mill(source, seed)
-  if save_as is some(new) { check_name_is_free(new) }
+  if save_as is some(new) { saving.check_name_is_free(new) }
   choice = find(entered)
   Answer {
     output: copy choice.text.bytes,
-    new_mill: save_as.map(new => NewMill {
-      file: new,
-      text: mill.rewrite(source, entered.seed, choice.passes),
-    }),
+    new_mill: save_as.map(new => NewMill(new, source, entered.seed, choice.passes)),
   }
 }
 
@@ -222,80 +206,19 @@ fn run(options: Options) -> Answer uses files.read, Stdin, Stderr, Terminal {
   match options.command {
     :example => Answer { output: copy mill.example }
     :simulate(file, view) => Answer { output: simulate(read_mill(file, seed), view).into_bytes() }
-    :recommend(file, saving) => choose(file, seed, saving.save, entered => recommend(entered))
+    :recommend(file, asked) =>
+      search_with_save_option(file, seed, asked.save, entered => recommend(entered))
     :order(file, ordered) =>
-      choose(file, seed, ordered.save, entered => plan_order(entered, ordered))
+      search_with_save_option(file, seed, ordered.save, entered => plan_order(entered, ordered))
     :profile(file) => Answer { output: profile(read_mill(file, seed)).into_bytes() }
-  }
-}
-
-// Returns what is to be printed.
-fn run_and_save(options: Options) -> List<u8> {
-  answer = run(options)
-  if answer.new_mill is some(new) {
-    io.save_new(new.file.path(), new.text) catch cause { fail NotSaved { cause } }
-  }
-
-  take answer.output
-}
-
-fn explain(stop: line.Stop) -> Text {
-  match stop {
-    :too_short(pass, length, needed) => {
-      // They're rounded apart, so that they never look the same.
-      gets = report.meters(length - length % (meter / 10))
-      needs = report.meters(needed.round_up(meter / 10))
-      "pass {pass} gets {gets} of rope and needs {needs}, so raise sample_m"
-    }
-    :too_long(pass) =>
-      "pass {pass} would deliver over {report.meters(line.max_length)}, so lower sample_m"
-    :nothing_left(pass) => "pass {pass} delivers nothing: the fibers are too short or too few"
-  }
-}
-
-fn explain_refusal(refusal: planner.Refusal) -> Text {
-  match refusal {
-    :out_of_reach(target, reach) => {
-      is_in_a_hole = reach.lightest < F64(target) < reach.heaviest
-      hole = if is_in_a_hole { ", but no whole numbers of ropes give that weight" } else { "" }
-      "{report.short(target)} tex is out of the machines' reach. Their lightest yarn is {reach.lightest} tex and their heaviest is {reach.heaviest} tex{hole}"
-    }
-    :too_fine(fibers_across) => {
-      rounded_down = (fibers_across * 10.0).floor() / 10.0
-      "the yarn would be {rounded_down} fibers across, and it takes {order.least_fibers_across} to spin"
-    }
-    :too_many_breaks(limit, least) => "no setting tried kept to the breakage limit of {limit}% on both samples. The least was {least[0]}% on one and {least[1]}% on the other"
-    :off_weight(target, tex) => "the two samples' weights disagree too much, so raise sample_m. They came to {tex[0].to_fixed(2)} and {tex[1].to_fixed(2)} tex, and both have to be within {order.tolerance_percent}% of {report.short(target)}"
   }
 }
 
 fn main() -> u8 {
   options = cli.read<Options>("rollers") catch e { return cli.report(e) }
-  output = run_and_save(options) catch e {
-    message = match e {
-      io.Error(reason) => "{reason}"
-      NotSaved(failure) => "can't save {failure.cause}"
-      json.Error(reason) => "{reason}"
-      carding.TooManyFibers(_) =>
-        "the sample has over {carding.max_fibers.with_commas()} fibers, so lower sample_m"
-      line.Stop(stop) => explain(stop)
-      Untried(untried) => "a setting couldn't be tried: {explain(untried.stop)}"
-      NoSetting(found) => "no setting kept to the breakage limit of {found.limit}% on both samples. The gentlest broke {found.least_breaks[0]}% on one and {found.least_breaks[1]}% on the other"
-      planner.Refusal(refusal) => explain_refusal(refusal)
-      BeyondTheYarn(yarn) =>
-        "--at is beyond the yarn, which ends at {chart.position_m(yarn.cuts)} m"
-    }
-
-    code: u8 = match e {
-      NoSetting(_) | planner.Refusal(_) => 1
-      NotSaved(failure) if failure.cause.reason is not :exists => 3
-      else => 2
-    }
-
-    return io.report(code, "rollers: {system.unquoted_line(message)}")
-  }
-
-  io.write_stdout(output) catch e { return io.report(3, "rollers: output was lost: {e}") }
-
-  0
+  failures.exit_code_of(() => {
+    answer = run(options)
+    if answer.new_mill is some(new) { new.save() }
+    io.write_stdout(answer.output) catch cause { fail OutputLost { cause } }
+  })
 }

@@ -1,5 +1,6 @@
 // These tests run the real main on a simulated machine.
 import csv
+import json
 import server/scenarios { CommandResult, run_command }
 import ./helpers { fixed_pass, notched, plain_mill, small_mill }
 
@@ -74,14 +75,6 @@ test "a sample that is only just too short isn't said to be as long as is needed
     expect run_command("simulate mill.json")
       == refused("pass 1 gets 1.0 m of rope and needs 1.1 m, so raise sample_m")
   })
-}
-
-test "a shortage of rope is never made to look smaller than it is" (length: u32, short_by: u16) {
-  needed = Int(length) + short_by + 1
-  figures =
-    explain(:too_short(1, length, needed)).words().filter_map(word => mill.Hundredths.read(word))
-  [_, gets, needs] = figures.map(meters => meters.units * 10_000) else panic("there are three")
-  expect Int(length) - 100_000 < gets <= length and needed <= needs < needed + 100_000
 }
 
 test "a sample that is too large, or that makes no yarn, is refused by every command"
