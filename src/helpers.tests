@@ -1,24 +1,13 @@
+// The passes, mills and checks that tests share.
 import ./line { Sample }
 import ./mill {
   CardedRope, GapMm, GramsPerM, Hundredths, Lot, Machine, Mill, NotchMm, Pass, Ratio, RopeCount,
+  SampleM,
 }
 
 pub fn pass_of(gap_mm: GapMm, ratio: Ratio, ropes: RopeCount) -> Pass {
   machine = Machine { name: "frame", capacity: 4, min_gap_mm: 40, max_gap_mm: 100, max_ratio: 8 }
   Pass { gap_mm, ratio, ropes, machine }
-}
-
-// A mill with a few thousand fibers, so that a run is quick.
-pub fn small_mill() -> Mill {
-  Mill {
-    max_breaks_percent: 5,
-    rope: CardedRope { grams_per_m: 0.05, unevenness_percent: 15, sample_m: 4 },
-    lots: [
-      Lot { name: "long", share_percent: 70, microns: 25, lengths_mm: [40, 45, 50, 55, 60, 70] },
-      Lot { name: "short", share_percent: 30, microns: 25, lengths_mm: [10, 20, 25, 30] },
-    ],
-    passes: [pass_of(90, 4, 2), pass_of(90, 4, 2)],
-  }
 }
 
 // A machine that has one gap and takes one rope, so that only its ratio can be chosen.
@@ -39,6 +28,19 @@ pub fn notched(pass: Pass, min_gap_mm: GapMm, max_gap_mm: GapMm, notch_mm: Notch
   Pass { ..pass, machine: Machine { ..pass.machine, min_gap_mm, max_gap_mm, notch_mm } }
 }
 
+// A mill with a few thousand fibers, so that a run is quick.
+pub fn small_mill() -> Mill {
+  Mill {
+    max_breaks_percent: 5,
+    rope: CardedRope { grams_per_m: 0.05, unevenness_percent: 15, sample_m: 4 },
+    lots: [
+      Lot { name: "long", share_percent: 70, microns: 25, lengths_mm: [40, 45, 50, 55, 60, 70] },
+      Lot { name: "short", share_percent: 30, microns: 25, lengths_mm: [10, 20, 25, 30] },
+    ],
+    passes: [pass_of(90, 4, 2), pass_of(90, 4, 2)],
+  }
+}
+
 // One pass, and an even rope of 100 tex with no short fibers. A yarn of 25.72 tex is 40 across.
 pub fn plain_mill() -> Mill {
   Mill {
@@ -47,6 +49,53 @@ pub fn plain_mill() -> Mill {
     lots: [Lot { name: "white", share_percent: 100, microns: 25, lengths_mm: [70, 80, 90] }],
     passes: [pass_of(100, 4, 1)],
   }
+}
+
+// The plain mill with a rope of 1,000 tex, on a frame whose gap is fixed at 100 mm.
+pub fn frame_mill() -> Mill {
+  var mill = plain_mill()
+  mill.rope = CardedRope { grams_per_m: 1, unevenness_percent: 0, sample_m: 10 }
+  mill.passes = [Pass { ..fixed_pass(100, 12), ratio: 4 }]
+  mill
+}
+
+// The frame has notches at 92, 102, 112 and 122 mm, and is set to this one.
+pub fn notched_mill(gap_mm: GapMm) -> Mill {
+  var mill = frame_mill()
+  mill.passes = [notched(Pass { ..fixed_pass(gap_mm, 12), ratio: 4 }, 92, 125, 10)]
+  mill
+}
+
+// There is just one setting to try, and few fibers.
+pub fn quick_mill() -> Mill {
+  var mill = plain_mill()
+  mill.rope.sample_m = 2
+  mill.passes = [Pass { ..fixed_pass(100, 12), ratio: 2 }]
+  mill
+}
+
+// The present setting needs 8 m of rope.
+pub fn wide_mill(sample_m: SampleM) -> Mill {
+  var mill = frame_mill()
+  mill.rope = CardedRope { grams_per_m: 1, unevenness_percent: 10, sample_m }
+  mill.lots[0].lengths_mm = [50, 70, 90]
+  mill.passes = [notched(Pass { ..fixed_pass(990, 4), ratio: 2 }, 90, 990, 300)]
+  mill.passes[0].machine.capacity = 2
+  mill.passes[0].ropes = 2
+  mill
+}
+
+// It makes 264.6 tex, and a hundredth more on the spinner's ratio takes it over the limit.
+pub fn touchy_mill() -> Mill {
+  var mill = frame_mill()
+  mill.rope = CardedRope { grams_per_m: 0.5 }
+  mill.lots = [Lot { ..mill.lots[0], microns: 30, stretch_percent: 45, lengths_mm: [78, 94, 95] }]
+  mill.passes = [
+    Pass { ..fixed_pass(80, 1.5), ratio: 1.5 },
+    Pass { ..fixed_pass(50, 3), ratio: 1.26 },
+  ]
+  mill.passes[1].machine.name = "spinner"
+  mill
 }
 
 pub fn samples_of(mill: Mill) -> [Sample; 2] { [Sample(mill, 0), Sample(mill, 1)] }
