@@ -1,4 +1,4 @@
-import ./helpers { notched, pass_of, small_mill }
+import ./helpers { either_way, notched, pass_of, samples_of, small_mill }
 
 fn with_ropes(pass: Pass, ropes: Int) -> Pass? { adjust(pass, 50, ropes) }
 
@@ -22,7 +22,7 @@ const narrow: Passes = [pass_of(60, 4, 2), pass_of(60, 4, 2)]
 
 test "a setting has to keep to the limit on both samples, and may be right on it" {
   var mill = small_mill()
-  samples = each([Sample(mill, 0), Sample(mill, 1)], [Sample(mill, 1), Sample(mill, 0)])
+  samples = either_way(mill)
   breaks = samples.map(sample => line.run(sample, narrow).breaks_percent()).sorted()
   expect breaks[0] < breaks[1]
 
@@ -34,12 +34,12 @@ test "a setting has to keep to the limit on both samples, and may be right on it
 
 test "whatever ratio is proposed, the one that is approved follows the ropes" {
   mill = small_mill()
-  found = approve(mill, [Sample(mill, 0), Sample(mill, 1)], [pass_of(90, 7, 1), pass_of(80, 1, 3)])
+  found = approve(mill, samples_of(mill), [pass_of(90, 7, 1), pass_of(80, 1, 3)])
   expect found?.run.passes() == [pass_of(90, 2, 1), pass_of(80, 6, 3)]
 }
 
 test "a setting that makes no yarn isn't approved" {
   var mill = small_mill()
   for edit lot in mill.lots { lot.lengths_mm = [11] }
-  expect approve(mill, [Sample(mill, 0), Sample(mill, 1)], narrow) is none
+  expect approve(mill, samples_of(mill), narrow) is none
 }

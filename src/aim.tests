@@ -1,5 +1,5 @@
-import ./helpers { is_exactly_nearest, pass_of }
-import ./mill { GramsPerM, Machine, RopeCount }
+import ./helpers { AnyPass, is_exactly_nearest, pass_of }
+import ./mill { GramsPerM }
 
 fn ratios_for(wanted: [F64], target: Tex) -> List<Ratio> {
   share_out(1000.0, wanted.map(_ => pass_of(90, 1, 1)), wanted, target).map(pass => pass.ratio)
@@ -26,25 +26,25 @@ test "ratios are corrected for short waste, and otherwise left alone" {
   expect correct(1000.0, passes, 400.01) == passes
 }
 
-data AnyPass { max_ratio: Ratio, wanted: Ratio, ropes: RopeCount }
-
 test "in exact arithmetic, moving a ratio by a hundredth brings the weight no nearer" (
   grams_per_m: GramsPerM,
   first: AnyPass,
   others: [AnyPass?; 2],
+  max_ratios: [Ratio; 3],
   anywhere: Tex,
 ) {
   given = [first] + others.filter_map(other => other)
-  passes: Passes = given.map(one => {
-    machine = Machine { ..pass_of(90, 1, 1).machine, capacity: 64, max_ratio: one.max_ratio }
-    Pass { gap_mm: 90, ratio: min(one.wanted, one.max_ratio), ropes: one.ropes, machine }
-  })
+  var passes: Passes = given.map(one => one.pass())
+  for index, edit pass in passes {
+    pass.ratio = min(pass.ratio, max_ratios[index])
+    pass.machine.max_ratio = max_ratios[index]
+  }
 
   // Most targets are beyond what the ratios can do, so one that's likely within it is tried too.
   fed_tex = F64(grams_per_m.units * 10)
   nearby = Tex.units((130.0 * yarn_tex(fed_tex, passes)).to_int_clamped(100, 100_000_00))
   for target in [anywhere, nearby] {
-    aimed = share_out(fed_tex, passes, given.map(one => F64(one.wanted)), target)
+    aimed = share_out(fed_tex, passes, given.map(one => F64(one.ratio)), target)
     expect is_exactly_nearest(grams_per_m, aimed, target)
   }
 }

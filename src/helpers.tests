@@ -1,13 +1,37 @@
 // The passes, mills and checks that tests share.
 import ./line { Sample }
 import ./mill {
-  CardedRope, GapMm, GramsPerM, Hundredths, Lot, Machine, Mill, NotchMm, Pass, Ratio, RopeCount,
-  SampleM,
+  CardedRope, GapMm, GramsPerM, HoldMm, Hundredths, Lot, Machine, Mill, NotchMm, Pass, Ratio,
+  RopeCount, SampleM,
 }
 
+// A setting of a small frame, which most tests use.
 pub fn pass_of(gap_mm: GapMm, ratio: Ratio, ropes: RopeCount) -> Pass {
   machine = Machine { name: "frame", capacity: 4, min_gap_mm: 40, max_gap_mm: 100, max_ratio: 8 }
   Pass { gap_mm, ratio, ropes, machine }
+}
+
+// For generated inputs, these are the settings that the frame of `pass_of` takes.
+pub type FrameGap = Int where 40 <= it <= 100
+pub type FrameRatio = Ratio where it <= 8
+pub type FrameRopes = Int where 1 <= it <= 4
+pub data FramePass { gap_mm: FrameGap, ratio: FrameRatio, ropes: FrameRopes }
+
+// And these are the settings that a mill file can have.
+pub data AnyPass { gap_mm: GapMm, ratio: Ratio, ropes: RopeCount, hold_mm: HoldMm }
+
+// The setting, on a machine that takes any.
+pub fn AnyPass.pass(self) -> Pass {
+  machine = Machine {
+    name: "frame",
+    capacity: 64,
+    min_gap_mm: 20,
+    max_gap_mm: 1000,
+    max_ratio: 200,
+    hold_mm: @hold_mm,
+  }
+
+  Pass { gap_mm: @gap_mm, ratio: @ratio, ropes: @ropes, machine }
 }
 
 // A machine that has one gap and takes one rope, so that only its ratio can be chosen.
@@ -99,6 +123,13 @@ pub fn touchy_mill() -> Mill {
 }
 
 pub fn samples_of(mill: Mill) -> [Sample; 2] { [Sample(mill, 0), Sample(mill, 1)] }
+
+// A test that calls this runs with the samples in both orders, so that either may be the one that
+// decides.
+pub fn either_way(mill: Mill) -> [Sample; 2] {
+  first = each(0, 1)
+  [Sample(mill, first), Sample(mill, 1 - first)]
+}
 
 // Whether no ratio can move by a hundredth to bring the yarn nearer to `tex`, in whole numbers.
 pub fn is_exactly_nearest(grams_per_m: GramsPerM, passes: [Pass], tex: Hundredths) -> Bool {

@@ -1,4 +1,4 @@
-import ./helpers { pass_of, small_mill }
+import ./helpers { FramePass, pass_of, small_mill }
 import ./mill { CardedRope }
 
 test "the line's account balances, and each pass is fed what the last delivered" {
@@ -124,26 +124,22 @@ test "a sample that can't be followed to the end says why" {
 }
 
 type AnyLength = Int where 12 <= it <= 600
-type ShortGap = Int where 40 <= it <= 100
-type LowRatio = mill.Ratio where it <= 8
-type FewRopes = Int where 1 <= it <= 3
-data AnyPass { gap_mm: ShortGap, ratio: LowRatio, ropes: FewRopes }
 
 // The taper is where fibers from before the start of the rope would have ended up, if there were
 // any. So the first few are made very heavy, to show how far along that is.
 test "the very first fibers never reach a centimeter that is measured, in any pass" (
   seed: Int,
   length_mm: AnyLength,
-  first: AnyPass,
-  second: AnyPass?,
+  first: FramePass,
+  second: FramePass?,
 ) {
   light = rope.Fiber { head: 0, length: length_mm * mm, millitex: 1, stretch_per_mille: 350 }
   fibers = List.filled(20, rope.Fiber { ..light, millitex: 60_000 })
-    + List.filled_by(1000, index => rope.Fiber { ..light, head: index * 30 * mm })
-  sample = Sample { rope: Rope { length: 30 * meter, fibers }, rng: random.new(seed) }
+    + List.filled_by(1400, index => rope.Fiber { ..light, head: index * 30 * mm })
+  sample = Sample { rope: Rope { length: 42 * meter, fibers }, rng: random.new(seed) }
   passes = [first, second]
     .filter_map(given => given)
-    .map(given => { pass_of(given.gap_mm, given.ratio, given.ropes) })
+    .map(given => pass_of(given.gap_mm, given.ratio, given.ropes))
 
   for stage in run(sample, passes).stages { expect stage.evenness.cuts.all(tex => tex < 0.5) }
 }

@@ -2,7 +2,7 @@
 // call main's own functions, on generated mills.
 import json
 import server/scenarios { CommandResult }
-import ./helpers { fixed_pass, notched, plain_mill, small_mill }
+import ./helpers { AnyPass, FrameGap, fixed_pass, notched, plain_mill, small_mill }
 
 pub fn with_mill(entered: Mill, scene: fn()) {
   scenarios.run(main, autostart: false, files: [("mill.json", json.encode(entered))], scene)
@@ -18,8 +18,6 @@ pub fn cannot_be_made(message: Str) -> CommandResult {
   CommandResult { ..refused(message), exit_code: 1 }
 }
 
-data AnyPass { gap_mm: mill.GapMm, ratio: mill.Ratio, ropes: mill.RopeCount, hold_mm: mill.HoldMm }
-
 // The rope is as light as can be, and the fibers are coarse, so that there are few of them.
 test "any fibers and settings give a report or a reason, and never a panic" (
   lengths_mm: mill.Lengths,
@@ -34,29 +32,16 @@ test "any fibers and settings give a report or a reason, and never a panic" (
   entered.lots = [
     mill.Lot { name: "a", share_percent: 100, microns: 40, stretch_percent, lengths_mm },
   ]
-  entered.passes = [first, second].filter_map(given => given).map(given => mill.Pass {
-    gap_mm: given.gap_mm,
-    ratio: given.ratio,
-    ropes: given.ropes,
-    machine: mill.Machine {
-      name: "frame",
-      capacity: 64,
-      min_gap_mm: 20,
-      max_gap_mm: 1000,
-      max_ratio: 200,
-      hold_mm: given.hold_mm,
-    },
-  })
+  entered.passes = [first, second].filter_map(given => given).map(given => given.pass())
 
   text = simulate(entered, View { at: none }) catch line.Stop(_) { return }
   expect text.contains("Whole line") and not text.contains("NaN") and not text.contains("inf")
 }
 
-type NotchGap = Int where 40 <= it <= 100
 type NearNotch = Int where 1 <= it <= 70
 
 test "whatever the notches, both searches find a setting, and its gaps are among them" (
-  narrowest: [NotchGap; 2],
+  narrowest: [FrameGap; 2],
   notch_mm: [NearNotch; 2],
 ) {
   set_time_limit(120s)

@@ -1,14 +1,8 @@
-import ./helpers { pass_of, plain_mill, samples_of }
+import ./helpers { either_way, pass_of, plain_mill, samples_of }
 
 // The lightest target that is at least this heavy.
 fn at_least(tex: F64) -> Tex {
   Tex.units((tex * 100.0).ceil().to_int() else panic("it's small"))
-}
-
-// Each test runs with the samples in both orders, so that either may be the one that decides.
-fn either_way(mill: Mill) -> [Sample; 2] {
-  first = each(0, 1)
-  [Sample(mill, first), Sample(mill, 1 - first)]
 }
 
 test "the yarn has to be within 2% of the ordered weight on both samples" {

@@ -29,12 +29,12 @@ test "a weight can fall between two rope counts" {
 }
 
 type Capacity = Int where 1 <= it <= 6
-type LowRatio = Ratio where it <= 1.1
+type RatioNearOne = Ratio where it <= 1.1
 type WholeTex = Int where 500 <= it <= 60_000
 
 test "the fewest ropes are those that trying every choice finds" (
   capacities: [Capacity; 3],
-  max_ratio: LowRatio,
+  max_ratio: RatioNearOne,
   tex: WholeTex,
 ) {
   passes = machines(capacities.map(capacity => RopeCount(capacity)), max_ratio)

@@ -1,12 +1,26 @@
-import ./helpers { fixed_pass, notched, pass_of, samples_of, small_mill }
+import ./helpers { FrameGap, FrameRopes, fixed_pass, notched, pass_of, samples_of, small_mill }
 import ./line { Run }
 import ./mill { CardedRope, Machine, NotchMm, Percent }
 
-fn search_in(mill: Mill) -> Search { search(mill, Sample(mill, 0), Sample(mill, 1)) }
+fn search_in(mill: Mill) -> Search {
+  samples = samples_of(mill)
+  search(mill, samples[0], samples[1])
+}
 
 fn best_for(mill: Mill) -> Advice {
   search_in(mill).best else panic("some setting is gentle enough")
 }
+
+type Verdict = no_gain | slight_gain | only_on_first | clear_gain
+
+// `now` and `new` are a setting's CV on each sample.
+fn verdict_on(now: [F64], new: [F64]) -> Verdict {
+  if new[0] >= now[0] { return :no_gain }
+  if (now[0] - new[0]) * 200.0 <= now[0] { return :slight_gain }
+  if new[1] >= now[1] { :only_on_first } else { :clear_gain }
+}
+
+// How even the yarn is.
 
 test "the search comes close to the best of all a machine's settings" {
   set_time_limit(120s)
@@ -32,6 +46,45 @@ test "the search comes close to the best of all a machine's settings" {
   }
 }
 
+// At a low ratio every gap makes much the same yarn, and at a wide gap more ropes make clumps.
+test "whatever the present gap and ratio, no setting is far more even than the one recommended" {
+  set_time_limit(120s)
+  var mill = small_mill()
+  mill.rope = CardedRope { grams_per_m: 0.1, unevenness_percent: 15, sample_m: 10 }
+  mill.lots[1].lengths_mm = [30]
+  pass = notched(pass_of(40, each(1, 1.25), 1), 40, 400, each(1, 40))
+  mill.passes = [Pass { ..pass, gap_mm: each(200, 400) }]
+  mill.passes[0].machine.hold_mm = each(10, 40)
+  found = best_for(mill)
+  samples = samples_of(mill)
+  for gap_mm in [40, 80, 120, 200, 400] {
+    for ropes in 1..=4 {
+      other =
+        advice.approve(mill, samples, [Pass { ..mill.passes[0], gap_mm, ropes }]) else continue
+      expect cv_of(found.run) < 1.1 * cv_of(other.run)
+        or cv_of(found.check) < 1.1 * cv_of(other.check)
+    }
+  }
+}
+
+test "the best notch is found from a wide gap, where the next ones are no better" {
+  set_time_limit(120s)
+  notch_mm: NotchMm = each(40, 60, 100, 490)
+  var mill = small_mill()
+  mill.rope = CardedRope { grams_per_m: 0.05, sample_m: 8 }
+  mill.passes = [notched(Pass { ..fixed_pass(20, 2), ratio: 2 }, 20, 1000, notch_mm)]
+  mill.passes[0].gap_mm = mill.passes[0].machine.widest_notch()
+  found = best_for(mill)
+  for gap_mm in 20..=1000 by notch_mm {
+    other =
+      advice.approve(mill, samples_of(mill), [Pass { ..mill.passes[0], gap_mm }]) else continue
+    expect verdict_on(
+      [cv_of(found.run), cv_of(found.check)],
+      [cv_of(other.run), cv_of(other.check)],
+    ) != :clear_gain
+  }
+}
+
 test "more ropes are found even if they need a wider gap too" {
   var mill = small_mill()
   mill.max_breaks_percent = 0
@@ -54,6 +107,53 @@ test "an uneven rope calls for more ropes, and the yarn keeps its weight" {
   expect (found.evenness.mean_tex / now.evenness.mean_tex - 1.0).abs() < 0.05
 }
 
+test "the search stops only when no nearby gap or other rope count is clearly better" {
+  mill = small_mill()
+  best = best_for(mill)
+  found = best.run.passes()
+  var settings = List<List<Pass>>()
+  for index, pass in found {
+    nearby = [-4, -2, -1, 1, 2, 4].map(change => (pass.gap_mm + change, Int(pass.ropes)))
+    for (gap_mm, ropes) in nearby + [1, 2, 3, 4].map(ropes => (Int(pass.gap_mm), ropes)) {
+      adjusted = advice.adjust(mill.passes[index], gap_mm, ropes) else continue
+      settings.push(found)
+      settings[settings.size - 1][index] = adjusted
+    }
+  }
+
+  samples = samples_of(mill)
+  others = settings.filter_map(setting => advice.approve(mill, samples, setting))
+  expect others.size > 5
+  for other in others {
+    expect verdict_on([cv_of(best.run), cv_of(best.check)], [cv_of(other.run), cv_of(other.check)])
+      != :clear_gain
+  }
+}
+
+// Keeping to the limit.
+
+test "what is recommended keeps to the limit, and is no worse than a present setting that does" (
+  seed: Int,
+  limit: Percent,
+  gap_mm: FrameGap,
+  ropes: FrameRopes,
+) {
+  set_time_limit(120s)
+  var mill = small_mill()
+  mill.seed = seed
+  mill.max_breaks_percent = limit
+  mill.rope = CardedRope { grams_per_m: 0.02, sample_m: 2 }
+  mill.passes = [pass_of(gap_mm, 4, ropes)]
+  best = best_for(mill)
+  samples = samples_of(mill)
+  present = samples.map(sample => line.run(sample, mill.passes))
+  for number, sample in samples {
+    new = line.run(sample, best.run.passes())
+    expect new.ledger.breaks * 100_00 <= limit.units * (new.ledger.entered - new.ledger.inside)
+    if present.all(run => run.is_within(limit)) { expect cv_of(new) <= cv_of(present[number]) }
+  }
+}
+
 test "a setting that breaks too much is replaced, even by a less even one" {
   var mill = small_mill()
   mill.max_breaks_percent = 0
@@ -70,14 +170,6 @@ test "fewer ropes are found if only a low ratio spares the longest fibers" {
   expect best_for(mill).run.passes() == [pass_of(100, 2, 1)]
 }
 
-test "the gentlest setting has the widest gap, and the fewest ropes that the ratio can follow" {
-  expect gentlest(pass_of(60, 8, 4)) == pass_of(100, 2, 1)
-  expect gentlest(pass_of(60, 1.5, 4)) == pass_of(100, 1.13, 3)
-  expect gentlest(pass_of(60, 1, 4)) == pass_of(100, 1, 4)
-  on_notches = notched(pass_of(92, 8, 4), 92, 125, 10)
-  expect gentlest(on_notches) == Pass { ..on_notches, gap_mm: 122, ratio: 2, ropes: 1 }
-}
-
 test "nothing is recommended if every setting breaks too much" {
   var mill = small_mill()
   mill.lots[0].lengths_mm = [200]
@@ -87,20 +179,13 @@ test "nothing is recommended if every setting breaks too much" {
   expect 5 < result.least_breaks()[0] <= gentle
 }
 
-type Verdict = no_gain | slight_gain | only_on_first | clear_gain
-
-// `now` and `new` are a setting's CV on each sample.
-fn verdict_on(now: [F64], new: [F64]) -> Verdict {
-  if new[0] >= now[0] { return :no_gain }
-  if (now[0] - new[0]) * 200.0 <= now[0] { return :slight_gain }
-  if new[1] >= now[1] { :only_on_first } else { :clear_gain }
-}
+// When a setting is given up.
 
 test "a setting is given up just when another is clearly better, and better on both samples" {
   var mill = small_mill()
   mill.max_breaks_percent = 100
   mill.passes = [pass_of(90, 4, 1)]
-  samples = [Sample(mill, 0), Sample(mill, 1)]
+  samples = samples_of(mill)
   cvs = Map.of([64, 65, 66, 67, 68, 69, 70, 71, 72, 73], gap_mm => {
     (gap_mm, samples.map(sample => cv_of(line.run(sample, [pass_of(gap_mm, 4, 1)]))))
   })
@@ -126,7 +211,7 @@ test "the present setting is kept, even if another is slightly more even" {
   mill.max_breaks_percent = 100
   mill.passes = [pass_of(70, 4, 1)]
   mill.passes[0].machine.capacity = 1
-  samples = [Sample(mill, 0), Sample(mill, 1)]
+  samples = samples_of(mill)
 
   // The machine is given just two gaps, and is set to the slightly worse one.
   var kept = 0
@@ -145,27 +230,14 @@ test "the present setting is kept, even if another is slightly more even" {
   expect kept > 0
 }
 
-test "the search stops only when no nearby gap or other rope count is clearly better" {
-  mill = small_mill()
-  best = best_for(mill)
-  found = best.run.passes()
-  var settings = List<List<Pass>>()
-  for index, pass in found {
-    nearby = [-4, -2, -1, 1, 2, 4].map(change => (pass.gap_mm + change, Int(pass.ropes)))
-    for (gap_mm, ropes) in nearby + [1, 2, 3, 4].map(ropes => (Int(pass.gap_mm), ropes)) {
-      adjusted = advice.adjust(mill.passes[index], gap_mm, ropes) else continue
-      settings.push(found)
-      settings[settings.size - 1][index] = adjusted
-    }
-  }
+// Which settings are tried.
 
-  samples = [Sample(mill, 0), Sample(mill, 1)]
-  others = settings.filter_map(setting => advice.approve(mill, samples, setting))
-  expect others.size > 5
-  for other in others {
-    expect verdict_on([cv_of(best.run), cv_of(best.check)], [cv_of(other.run), cv_of(other.check)])
-      != :clear_gain
-  }
+test "the gentlest setting has the widest gap, and the fewest ropes that the ratio can follow" {
+  expect gentlest(pass_of(60, 8, 4)) == pass_of(100, 2, 1)
+  expect gentlest(pass_of(60, 1.5, 4)) == pass_of(100, 1.13, 3)
+  expect gentlest(pass_of(60, 1, 4)) == pass_of(100, 1, 4)
+  on_notches = notched(pass_of(92, 8, 4), 92, 125, 10)
+  expect gentlest(on_notches) == Pass { ..on_notches, gap_mm: 122, ratio: 2, ropes: 1 }
 }
 
 test "the search starts from both ends of every machine's range, and moves each gap on its own" {
@@ -182,70 +254,6 @@ test "the search starts from both ends of every machine's range, and moves each 
   ] {
     expect neighbors(passes, passes, adjustment, 70.0)
       .any(setting => (setting[0].gap_mm, setting[1].gap_mm) == gaps)
-  }
-}
-
-test "the best notch is found from a wide gap, where the next ones are no better" {
-  set_time_limit(120s)
-  notch_mm: NotchMm = each(40, 60, 100, 490)
-  var mill = small_mill()
-  mill.rope = CardedRope { grams_per_m: 0.05, sample_m: 8 }
-  mill.passes = [notched(Pass { ..fixed_pass(20, 2), ratio: 2 }, 20, 1000, notch_mm)]
-  mill.passes[0].gap_mm = mill.passes[0].machine.widest_notch()
-  found = best_for(mill)
-  for gap_mm in 20..=1000 by notch_mm {
-    other =
-      advice.approve(mill, samples_of(mill), [Pass { ..mill.passes[0], gap_mm }]) else continue
-    expect verdict_on(
-      [cv_of(found.run), cv_of(found.check)],
-      [cv_of(other.run), cv_of(other.check)],
-    ) != :clear_gain
-  }
-}
-
-type AnyGap = Int where 40 <= it <= 100
-type AnyRopes = Int where 1 <= it <= 4
-
-test "what is recommended keeps to the limit, and is no worse than a present setting that does" (
-  seed: Int,
-  limit: Percent,
-  gap_mm: AnyGap,
-  ropes: AnyRopes,
-) {
-  set_time_limit(120s)
-  var mill = small_mill()
-  mill.seed = seed
-  mill.max_breaks_percent = limit
-  mill.rope = CardedRope { grams_per_m: 0.02, sample_m: 2 }
-  mill.passes = [pass_of(gap_mm, 4, ropes)]
-  best = best_for(mill)
-  samples = [Sample(mill, 0), Sample(mill, 1)]
-  present = samples.map(sample => line.run(sample, mill.passes))
-  for number, sample in samples {
-    new = line.run(sample, best.run.passes())
-    expect new.ledger.breaks * 100_00 <= limit.units * (new.ledger.entered - new.ledger.inside)
-    if present.all(run => run.is_within(limit)) { expect cv_of(new) <= cv_of(present[number]) }
-  }
-}
-
-// At a low ratio every gap makes much the same yarn, and at a wide gap more ropes make clumps.
-test "whatever the present gap and ratio, no setting is far more even than the one recommended" {
-  set_time_limit(120s)
-  var mill = small_mill()
-  mill.rope = CardedRope { grams_per_m: 0.1, unevenness_percent: 15, sample_m: 10 }
-  mill.lots[1].lengths_mm = [30]
-  pass = notched(pass_of(40, each(1, 1.25), 1), 40, 400, each(1, 40))
-  mill.passes = [Pass { ..pass, gap_mm: each(200, 400) }]
-  mill.passes[0].machine.hold_mm = each(10, 40)
-  found = best_for(mill)
-  samples = samples_of(mill)
-  for gap_mm in [40, 80, 120, 200, 400] {
-    for ropes in 1..=4 {
-      other =
-        advice.approve(mill, samples, [Pass { ..mill.passes[0], gap_mm, ropes }]) else continue
-      expect cv_of(found.run) < 1.1 * cv_of(other.run)
-        or cv_of(found.check) < 1.1 * cv_of(other.check)
-    }
   }
 }
 

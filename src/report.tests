@@ -1,6 +1,6 @@
 // Reads each printed figure back from under its heading. The figures in a test all differ, so that
 // none can stand in for another.
-import ./helpers { pass_of, small_mill }
+import ./helpers { pass_of, samples_of, small_mill }
 import ./line { Sample }
 import ./mill { Mill }
 
@@ -116,8 +116,7 @@ test "the charts are of the whole yarn, and of its worst place or the one that w
 
 fn advice_for(mill: Mill) -> Advice {
   proposed = [pass_of(57, 3, 2), pass_of(50, 5, 2)]
-  advice.approve(mill, [Sample(mill, 0), Sample(mill, 1)], proposed)
-    else panic("it's gentle enough")
+  advice.approve(mill, samples_of(mill), proposed) else panic("it's gentle enough")
 }
 
 test "a recommendation goes from the present setting to the one that was approved" {

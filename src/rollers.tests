@@ -223,6 +223,7 @@ fn in_order(fibers: [Fiber]) -> List<Fiber> {
 
 fn weight_of(fibers: [Fiber]) -> Int { fibers.sum(fiber => fiber.length * fiber.millitex) }
 
+// The plain version is slow, and its rope is a few gaps long.
 type ShortGap = Int where 20 <= it <= 60
 
 test "a pass moves, breaks and counts fibers as the plain version does" (

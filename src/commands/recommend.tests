@@ -1,7 +1,7 @@
 // What `recommend` prints, and when it refuses.
 import json
 import server/scenarios { CommandResult, run_command }
-import /src/helpers { fixed_pass, notched, pass_of, plain_mill, small_mill }
+import /src/helpers { fixed_pass, notched, pass_of, plain_mill, samples_of, small_mill }
 import /src/line { Sample }
 import /src/main { refused, with_mill }
 import /src/mill { Mill }
@@ -75,7 +75,7 @@ test "the figures on fresh fibers are from a second sample, and the others from 
   entered.passes = [pass_of(50, 8, 1)]
   entered.passes[0].machine.min_gap_mm = 50
   entered.passes[0].machine.max_gap_mm = 50
-  breaks = [0, 1].map(number => line.run(Sample(entered, number), entered.passes).breaks_percent())
+  breaks = samples_of(entered).map(sample => line.run(sample, entered.passes).breaks_percent())
   expect breaks[0] != breaks[1]
   with_mill(entered, () => {
     rows = run_command("recommend mill.json").stdout.lines()[6..10]
@@ -99,7 +99,7 @@ test "if the present setting is only over the limit on fresh fibers, that is sai
   var entered = small_mill()
   entered.passes = [pass_of(50, 8, 1)]
   entered.passes[0].machine.max_gap_mm = each(50, 100)  // With 50, there is nothing to recommend.
-  breaks = [0, 1].map(number => line.run(Sample(entered, number), entered.passes).breaks_percent())
+  breaks = samples_of(entered).map(sample => line.run(sample, entered.passes).breaks_percent())
   expect breaks[0] < breaks[1]
   entered.max_breaks_percent = breaks[0]
   with_mill(entered, () => {
