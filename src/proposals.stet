@@ -69,9 +69,9 @@ fn rope_changes(passes: Passes, index: Int) -> List<Change> {
 }
 
 // A pass that can't draw, or draws badly, can still combine ropes for another to draw. The rope
-// between them is then several times as heavy, and no small step leads there. So leaps are tried
-// however heavy they make it, and on any machine. They give a pass more ropes, and never just
-// fewer.
+// between them is then several times as heavy, and no small step leads there. So once no step
+// helps, leaps are tried however heavy they make it, and on any machine. They move the drawing or
+// give a pass more ropes, and never just take ropes away.
 fn leaps(passes: Passes) -> List<Change> {
   var changes = List<Change>()
   for index, pass in passes {
